@@ -1,0 +1,64 @@
+// What's known so far about where a new item belongs among the groups of a Relation.
+//
+// Each answer settles other groups as well, and this draws every such conclusion. So a group is
+// open only if there's still more than one way that the item could stand to it.
+
+import bitset { BitSet }
+import ./comparison { Comparison }
+import ./relation { Relation }
+
+pub type Placement {
+  pub readonly lesser: BitSet,   // The groups that are known to be less than the item.
+  pub readonly greater: BitSet,  // Those that are known to be greater.
+  maybe_lesser: BitSet,          // Those that could be less than the item or equal to it.
+  maybe_greater: BitSet,         // Those that could be greater or equal.
+}
+
+pub fn Placement.new(group_count: Size) -> Placement {
+  everything = BitSet.new().complement(group_count)
+  Placement {
+    lesser: BitSet.new(),
+    greater: BitSet.new(),
+    maybe_lesser: everything,
+    maybe_greater: everything,
+  }
+}
+
+// Whether it takes a comparison to tell how the item stands to this group.
+pub fn Placement.is_open(self, group: Size) -> Bool {
+  (@maybe_lesser.has(group) and not @lesser.has(group))
+    or (@maybe_greater.has(group) and not @greater.has(group))
+}
+
+// Whether the item could stand to an open group in this way, given the earlier answers.
+pub fn Placement.allows(self, group: Size, answer: Comparison) -> Bool {
+  match answer {
+    :less => @maybe_greater.has(group)
+    :greater => @maybe_lesser.has(group)
+    :equal => @maybe_lesser.has(group) and @maybe_greater.has(group)
+    :incomparable => true
+  }
+}
+
+// Records that the item is less than a group.
+pub fn Placement.put_below(edit self, relation: Relation, group: Size) {
+  @greater.add(group)
+  @greater.add_all(relation.above[group])
+  @maybe_lesser.retain_all(relation.below[group])
+}
+
+// Records that the item is greater than a group.
+pub fn Placement.put_above(edit self, relation: Relation, group: Size) {
+  @lesser.add(group)
+  @lesser.add_all(relation.below[group])
+  @maybe_greater.retain_all(relation.above[group])
+}
+
+// Records that the item is incomparable with a group. It can't then be above anything that's above
+// the group, or below anything that's below it.
+pub fn Placement.put_beside(edit self, relation: Relation, group: Size) {
+  @maybe_lesser.remove(group)
+  @maybe_lesser.remove_all(relation.above[group])
+  @maybe_greater.remove(group)
+  @maybe_greater.remove_all(relation.below[group])
+}
