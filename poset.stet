@@ -1,8 +1,36 @@
 // Sorts items under a comparison that may find two of them incomparable, such as boxes that fit
 // inside one another or sets that contain one another.
+//
+// Results name each item by its position in the list that was sorted, so items are never copied.
 
 pub module
 
 import ./comparison
+import ./discovery { Groups }
 
 pub type Comparison = comparison.Comparison
+pub type Inconsistent = discovery.Inconsistent
+
+// A partially ordered set: all that there is to know about how some items stand to one another.
+// None of its methods calls the comparison again.
+pub type Poset { groups: Groups }
+
+// Sorts items by `compare`, which says how its first argument stands to its second. No pair is
+// compared twice, and none is compared if the earlier answers settle it.
+//
+// It fails with the first failure of `compare`, or with Inconsistent if an answer contradicts the
+// earlier ones. A contradiction in a pair that's skipped can't be noticed.
+pub fn sort<T, E>(items: [T], compare: fn(T, T) -> Comparison fails E) -> Poset
+    fails E | Inconsistent {
+  Poset { groups: discovery.discover(items.size, (a, b) => compare(items[a], items[b])) }
+}
+
+// The number of items.
+pub fn Poset.size(self) -> Size { @groups.group_of.size }
+
+// How the item at position `a` stands to the one at `b`, whether that was asked or inferred.
+pub fn Poset.compare(self, a: Size, b: Size) -> Comparison {
+  require a < @size(), b < @size()
+
+  @groups.relation.compare(@groups.group_of[a], @groups.group_of[b])
+}

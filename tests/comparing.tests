@@ -1,0 +1,127 @@
+// Which pairs are compared, and what's concluded about the rest.
+
+import poset { Comparison, Inconsistent }
+import random
+import ./samples { SmallSet, by_inclusion, every_order, many_sets, positions }
+
+data Question { first: Size, second: Size, answer: Comparison }
+
+// Checks that every pair ends up right and that none is asked twice, and returns what was asked.
+fn checked_questions(sets: [Int]) -> List<Question> {
+  var questions = List<Question>(), pairs = Set<(Size, Size)>()
+  found = poset.sort(positions(sets.size), (first, second) => {
+    answer = by_inclusion(sets[first], sets[second])
+    questions.push(Question { first, second, answer })
+    answer
+  })
+
+  for Question { first, second, .. } in questions {
+    expect first != second and pairs.add((min(first, second), max(first, second)))
+  }
+
+  expect found.size() == sets.size
+  for a in 0..sets.size {
+    for b in 0..sets.size { expect found.compare(a, b) == by_inclusion(sets[a], sets[b]) }
+  }
+
+  questions
+}
+
+test "every pair is known, and none is asked twice" (sets: List<SmallSet>) {
+  _ = checked_questions(sets.map(set => Int(set)))
+}
+
+test "the same holds of longer lists" { _ = checked_questions(many_sets(each(1, 2, 3))) }
+
+test "nothing is asked that the earlier answers settle, in any order of up to four items" {
+  orders = every_order(each(0..=4))
+  for sets in orders {
+    var possible = copy orders
+    for Question { first, second, answer } in checked_questions(sets) {
+      before = possible.size
+      possible.retain(other => by_inclusion(other[first], other[second]) == answer)
+      expect possible.size < before
+    }
+
+    expect possible == [sets]
+  }
+}
+
+fn comparison_count<T>(items: [T], compare: fn(T, T) -> Comparison) -> Int {
+  var count = 0
+  _ = poset.sort(items, (a, b) => {
+    count += 1
+    compare(a, b)
+  })
+
+  count
+}
+
+fn shuffled(count: Size) -> List<Size> {
+  var numbers = positions(count), rng = random.new(1)
+  rng.shuffle(edit numbers)
+  numbers
+}
+
+test "a total order takes no more comparisons than a binary insertion sort" {
+  numbers = each(positions(256), positions(256).reversed(), shuffled(256))
+  expect comparison_count(numbers, (a, b) => Comparison.of(a <= b, a >= b)) <= 1793
+}
+
+test "separate chains take at most two binary searches each, for each item" {
+  count = comparison_count(shuffled(765), (a, b) => {
+    if a % 3 == b % 3 { Comparison.of(a <= b, a >= b) } else { :incomparable }
+  })
+
+  expect count <= 765 * 3 * 2 * 8
+}
+
+test "equal items take one comparison each, and incomparable ones need every pair" {
+  expect comparison_count(positions(100), (_, _) => :equal) == 99
+  expect comparison_count(positions(100), (_, _) => :incomparable) == 4950
+}
+
+// Item 2 is beside item 1, so it can't be below item 0, which is below item 1.
+table contradictory(a: Size, b: Size) -> Comparison {
+  1 | 0 => :greater
+  2 | 1 => :incomparable
+  _ | _ => :less
+}
+
+test "an answer that contradicts earlier ones is reported" {
+  expect poset.sort(positions(3), contradictory) fails Inconsistent {
+    first: 2,
+    second: 0,
+    answer: :less,
+  }
+}
+
+expect "{Inconsistent { first: 2, second: 0, answer: :less }}"
+  == "comparing item 2 with item 0 gave less, which contradicts earlier comparisons"
+
+test "any answers give a result that agrees with them, or Inconsistent" (
+  answers: [Comparison; 28],
+) {
+  var questions = List<Question>()
+  found = poset.sort(positions(8), (first, second) => {
+    answer = answers[questions.size]
+    questions.push(Question { first, second, answer })
+    answer
+  }) catch Inconsistent { first, second, answer } {
+    expect questions.last() == Question { first, second, answer }
+    return
+  }
+
+  for Question { first, second, answer } in questions {
+    expect found.compare(first, second) == answer
+  }
+}
+
+data Unreadable { item: Size }
+
+test "a comparison's own failure stops the sort" {
+  expect poset.sort(positions(9), (a, _) => {
+    if a >= 5 { fail Unreadable { item: a } }
+    :incomparable
+  }) fails Unreadable { item: 5 }
+}

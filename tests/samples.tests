@@ -1,0 +1,38 @@
+// Inputs for the other tests. An item is a set, held as the bits of a number, and sets are ordered
+// by inclusion. Any order among n items can be written that way with n bits.
+
+import poset { Comparison, Poset }
+import random
+
+// With so few sets to choose from, generated lists have ties, chains and incomparable pairs.
+pub type SmallSet = Int where 0 <= it < 32
+
+pub fn by_inclusion(a: Int, b: Int) -> Comparison { Comparison.of(a & b == a, a & b == b) }
+
+pub fn sorted(sets: [Int]) -> Poset { poset.sort(sets, by_inclusion) }
+
+pub fn positions(count: Size) -> List<Size> { List.filled_by(count, at => at) }
+
+// Every way to order `count` items, with or without ties. Each item is the set of the items that
+// are at most it.
+pub fn every_order(count: Size) -> List<List<Int>> {
+  var orders = List<List<Int>>()
+  for table in 0..1 << (count * count) {
+    sets = List.filled_by(count, at => (table >> (at * count)) & ((1 << count) - 1))
+    is_order = positions(count).all(high => {
+      positions(count).all(low => ((sets[high] >> low) & 1 == 1) == (sets[low] & ~sets[high] == 0))
+    })
+
+    if is_order { orders.push(sets) }
+  }
+
+  orders
+}
+
+expect every_order(3).size == 29 and every_order(4).size == 355
+
+// More and larger sets than a generated list would have, so that rows of bits take several words.
+pub fn many_sets(seed: u64) -> List<Int> {
+  var rng = random.new(seed)
+  List.filled_by(150, _ => rng.below(512))
+}
