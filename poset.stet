@@ -7,13 +7,19 @@ pub module
 
 import ./comparison
 import ./discovery { Groups }
+import ./order { stable_order }
 
 pub type Comparison = comparison.Comparison
 pub type Inconsistent = discovery.Inconsistent
 
 // A partially ordered set: all that there is to know about how some items stand to one another.
 // None of its methods calls the comparison again.
-pub type Poset { groups: Groups }
+pub type Poset {
+  // Every item, with none before one that's less than it. Each place goes to the earliest item of
+  // the input that can have it, so input that's already in order stays as it is.
+  pub readonly order: List<Size>,
+  groups: Groups,
+}
 
 // Sorts items by `compare`, which says how its first argument stands to its second. No pair is
 // compared twice, and none is compared if the earlier answers settle it.
@@ -22,7 +28,8 @@ pub type Poset { groups: Groups }
 // earlier ones. A contradiction in a pair that's skipped can't be noticed.
 pub fn sort<T, E>(items: [T], compare: fn(T, T) -> Comparison fails E) -> Poset
     fails E | Inconsistent {
-  Poset { groups: discovery.discover(items.size, (a, b) => compare(items[a], items[b])) }
+  groups = discovery.discover(items.size, (a, b) => compare(items[a], items[b]))
+  Poset { order: stable_order(groups.relation, groups.group_of), groups }
 }
 
 // The number of items.

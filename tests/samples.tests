@@ -9,6 +9,8 @@ pub type SmallSet = Int where 0 <= it < 32
 
 pub fn by_inclusion(a: Int, b: Int) -> Comparison { Comparison.of(a & b == a, a & b == b) }
 
+pub fn is_less(a: Int, b: Int) -> Bool { a != b and a & b == a }
+
 pub fn sorted(sets: [Int]) -> Poset { poset.sort(sets, by_inclusion) }
 
 pub fn positions(count: Size) -> List<Size> { List.filled_by(count, at => at) }
