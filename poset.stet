@@ -7,6 +7,7 @@ pub module
 
 import ./comparison
 import ./discovery { Groups }
+import ./layers { layer_numbers }
 import ./order { stable_order }
 
 pub type Comparison = comparison.Comparison
@@ -40,4 +41,17 @@ pub fn Poset.compare(self, a: Size, b: Size) -> Comparison {
   require a < @size(), b < @size()
 
   @groups.relation.compare(@groups.group_of[a], @groups.group_of[b])
+}
+
+// The items in layers, lowest first. An item is in the first layer that's above everything less
+// than it, so no item is less than another in its layer. Each layer is in the input's order.
+pub fn Poset.layers(self) -> List<List<Size>> {
+  layer_of = layer_numbers(@groups.relation)
+  var layers = List<List<Size>>()
+  for item, group in @groups.group_of {
+    layers.grow_to(layer_of[group] + 1, [])
+    layers[layer_of[group]].push(item)
+  }
+
+  layers
 }
