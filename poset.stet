@@ -5,9 +5,11 @@
 
 pub module
 
+import bitset { BitSet }
 import ./comparison
 import ./discovery { Groups }
 import ./layers { layer_numbers }
+import ./neighbors { groups_just_above, groups_just_below }
 import ./order { stable_order }
 
 pub type Comparison = comparison.Comparison
@@ -54,4 +56,27 @@ pub fn Poset.layers(self) -> List<List<Size>> {
   }
 
   layers
+}
+
+// The items that are greater than `item` with nothing in between, in the input's order.
+pub fn Poset.just_above(self, item: Size) -> List<Size> {
+  require item < @size()
+
+  @items_in(groups_just_above(@groups.relation, @groups.group_of[item]))
+}
+
+// The items that are less than `item` with nothing in between, in the input's order.
+pub fn Poset.just_below(self, item: Size) -> List<Size> {
+  require item < @size()
+
+  @items_in(groups_just_below(@groups.relation, @groups.group_of[item]))
+}
+
+fn Poset.items_in(self, chosen: BitSet) -> List<Size> {
+  var items = List<Size>()
+  for item, group in @groups.group_of {
+    if chosen.has(group) { items.push(item) }
+  }
+
+  items
 }
