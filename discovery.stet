@@ -21,7 +21,7 @@ Inconsistent is Shown {
 pub type Groups {
   pub readonly relation: Relation = Relation.new(),
   pub readonly group_of: List<Size> = [],  // Each item's group.
-  leaders: List<Size> = [],  // Each group's first item, which is compared on behalf of the rest.
+  pub readonly leaders: List<Size> = [],  // Each group's first item, which stands for the rest.
   runs: List<List<Size>> = [],  // Every group, in lists that ascend. They needn't be the fewest.
 }
 

@@ -6,6 +6,7 @@
 pub module
 
 import bitset { BitSet }
+import ./chains { fewest_chains }
 import ./comparison
 import ./discovery { Groups }
 import ./layers { layer_numbers }
@@ -22,6 +23,13 @@ pub type Poset {
   // the input that can have it, so input that's already in order stays as it is.
   pub readonly order: List<Size>,
   groups: Groups,
+}
+
+// The fewest chains that hold every item, and a largest set of mutually incomparable items. They're
+// the same size, which shows that both are best, since no chain can hold two items of the set.
+pub data Cover {
+  chains: List<List<Size>>,  // Each item of a chain is less than the next, or equal to it.
+  incomparable: List<Size>,  // One item from each chain, in the same order as the chains.
 }
 
 // Sorts items by `compare`, which says how its first argument stands to its second. No pair is
@@ -70,6 +78,15 @@ pub fn Poset.just_below(self, item: Size) -> List<Size> {
   require item < @size()
 
   @items_in(groups_just_below(@groups.relation, @groups.group_of[item]))
+}
+
+// Splits the items into the fewest chains, and finds a largest set of mutually incomparable items.
+pub fn Poset.cover(self) -> Cover {
+  found = fewest_chains(@groups.relation)
+  var chains = List.filled(found.picks.size, List<Size>())
+  for item in @order { chains[found.chain_of[@groups.group_of[item]]].push(item) }
+
+  Cover { chains, incomparable: found.picks.map(group => @groups.leaders[group]) }
 }
 
 fn Poset.items_in(self, chosen: BitSet) -> List<Size> {

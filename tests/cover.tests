@@ -1,0 +1,48 @@
+import poset { Cover }
+import ./samples { SmallSet, by_inclusion, every_order, many_sets, positions, sorted }
+
+expect sorted([]).cover() == Cover { chains: [], incomparable: [] }
+
+// Equal items share a chain, in the input's order, and only the first can be picked.
+expect sorted([0b1, 0b1, 0b1]).cover() == Cover { chains: [[0, 1, 2]], incomparable: [0] }
+
+test "a first choice of chain is undone if it would strand an item" {
+  // The third set can follow either of the first two, but the last can only follow the second.
+  expect sorted([0b001, 0b010, 0b011, 0b110]).cover().chains == [[0, 2], [1, 3]]
+}
+
+test "the subsets of eight things need as many chains as there are subsets of four" {
+  expect sorted(positions(256).map(set => Int(set))).cover().chains.size == 70
+}
+
+// Valid chains and a valid set of the same size are both best, so no search is needed to check
+// them.
+fn check_cover(sets: [Int]) {
+  Cover { chains, incomparable } = sorted(sets).cover()
+  expect chains.flat_map(chain => chain).sorted() == positions(sets.size)
+  expect chains.size == incomparable.size
+
+  for number, chain in chains {
+    expect chain.has(incomparable[number])
+    for at in 1..chain.size {
+      step = by_inclusion(sets[chain[at - 1]], sets[chain[at]])
+      expect step == :less or (step == :equal and chain[at - 1] < chain[at])
+    }
+
+    for other in incomparable[..number] {
+      expect by_inclusion(sets[other], sets[incomparable[number]]) == :incomparable
+    }
+  }
+}
+
+test "the chains hold everything, and are as many as the incomparable items" (
+  sets: List<SmallSet>,
+) {
+  check_cover(sets.map(set => Int(set)))
+}
+
+test "the same holds of every order of four items" {
+  for sets in every_order(4) { check_cover(sets) }
+}
+
+test "the same holds of longer lists" { check_cover(many_sets(u64(each(0..10)))) }
