@@ -2,8 +2,9 @@
 // are comparable.
 //
 // Chains are kept as links from a group to the next one up, so each extra link means one chain
-// fewer. That makes this a maximum matching, and the search that fails to add a link shows which
-// groups to pick (Dilworth's and König's theorems).
+// fewer. That makes this a maximum matching, which is found by Hopcroft and Karp's method. The
+// survey that finds no way to add a link shows which groups to pick (Dilworth's and König's
+// theorems).
 
 import bitset { BitSet }
 import ./relation { Relation }
@@ -14,36 +15,51 @@ pub data GroupChains {
   picks: List<Size>,     // Each chain's picked group.
 }
 
-// For each group, the next one up its chain and the next one down.
-type Links { up: List<Size?>, down: List<Size?> }
+type Links {
+  up: List<Size?>,    // For each group, the next one up its chain.
+  down: List<Size?>,  // For each group, the next one down.
+  bottoms: BitSet,    // The groups that have no link down.
+}
 
-// A search for one more link. It starts from each chain's top, which can link to any greater group.
-// If that group is already linked from below, the group below would have to link elsewhere, so the
-// search goes on from there.
-type Search {
-  reached: BitSet,     // The groups that could be given a new link from below.
-  source: List<Size>,  // For each of those, where that link would come from.
-  bottom: Size?,       // One of those that has no link from below yet, if there is one.
+// Where the chains' tops could gain a link. A top can link to any greater group. If that group is
+// already linked from below, its rival there would have to link elsewhere, and so on.
+type Survey {
+  steps: List<BitSet>,  // The groups that can be linked to, by how many rivals have to move first.
+  reached: BitSet,      // All of those.
 }
 
 pub fn fewest_chains(relation: Relation) -> GroupChains {
   var links = greedy_links(relation)
   loop {
-    search = search_from_tops(relation, links)
-    bottom = search.bottom else return number_chains(relation, links, search.reached)
-    links.reroute(search, bottom)
+    Survey { steps, reached } = survey(relation, links)
+    if not reached.has_any(links.bottoms) { return number_chains(relation, links, reached) }
+
+    // The searches of a round share what they've tried, so a round visits each group only once.
+    var tried = BitSet.new()
+    for top in links.tops() { links.link_up(relation, top, steps, edit tried) }
   }
+}
+
+fn survey(relation: Relation, links: Links) -> Survey {
+  var steps = List<BitSet>(), reached = BitSet.new(), movers = links.tops()
+  while not movers.is_empty() {
+    var step = BitSet.new()
+    for low in movers { step.add_all(relation.above[low]) }
+    step.remove_all(reached)
+    reached.add_all(step)
+    movers = step.list().filter_map(high => links.down[high])
+    steps.push(step)
+  }
+
+  Survey { steps, reached }
 }
 
 // Puts each group on the most recent top that's below it. That leaves few links to search for.
 fn greedy_links(relation: Relation) -> Links {
-  unlinked: List<Size?> = List.filled(relation.size(), none)
-  var links = Links { up: unlinked, down: unlinked }, tops = List<Size>()
+  var links = Links.new(relation.size()), tops = List<Size>()
   for group in relation.ascending {
     if tops.find_last_where(top => relation.is_less(top, group)) is some(at) {
-      top = tops.remove(at)
-      links.up[top] = group
-      links.down[group] = top
+      _ = links.link(tops.remove(at), group)
     }
 
     tops.push(group)
@@ -52,42 +68,66 @@ fn greedy_links(relation: Relation) -> Links {
   links
 }
 
-fn search_from_tops(relation: Relation, links: Links) -> Search {
-  var reached = BitSet.new(), source: List<Size> = List.filled(relation.size(), 0)
-  var queue = relation.ascending.filter(group => links.up[group] is none), done = 0
-  while done < queue.size {
-    low = queue[done]
-    var fresh = copy relation.above[low]
-    fresh.remove_all(reached)
-    for high in fresh.list() {
-      reached.add(high)
-      source[high] = low
-      displaced = links.down[high] else return Search { reached, source, bottom: high }
-      queue.push(displaced)
+fn Links.new(group_count: Size) -> Links {
+  unlinked: List<Size?> = List.filled(group_count, none)
+  Links { up: unlinked, down: unlinked, bottoms: BitSet.new().complement(group_count) }
+}
+
+// Links a group up to a chain's bottom. Returns the group that it was linked to before, if any,
+// which is now a bottom itself.
+fn Links.link(edit self, low: Size, bottom: Size) -> Size? {
+  released = replace(edit @up[low], some(bottom))
+  @down[bottom] = low
+  @bottoms.remove(bottom)
+  if released is some(high) {
+    @down[high] = none
+    @bottoms.add(high)
+  }
+
+  released
+}
+
+fn Links.tops(self) -> List<Size> {
+  var tops = List<Size>()
+  for group, next in @up {
+    if next is none { tops.push(group) }
+  }
+
+  tops
+}
+
+// Tries to link a chain's top to something greater, by following the survey's steps to a bottom.
+fn Links.link_up(edit self, relation: Relation, top: Size, steps: [BitSet], edit tried: BitSet) {
+  var path: List<Size> = [top]
+  while path.last() is some(low) {
+    high = @next_to_try(relation.above[low], steps[path.size - 1], tried) else {
+      _ = path.pop()
+      continue
     }
 
-    done += 1
+    tried.add(high)
+    rival = @down[high] else return @shift_links(path, high)
+    path.push(rival)
   }
-
-  Search { reached, source, bottom: none }
 }
 
-// Gives `bottom` its new link, then does the same for the group that lost one by that, and so on
-// back to the top that the search started from.
-fn Links.reroute(edit self, search: Search, bottom: Size) {
+// Returns a candidate that's in the step and hasn't been tried. A bottom is best, as it ends the
+// search.
+fn Links.next_to_try(self, take candidates: BitSet, step: BitSet, tried: BitSet) -> Size? {
+  candidates.retain_all(step)
+  candidates.remove_all(tried)
+  if candidates.has_any(@bottoms) { candidates.retain_all(@bottoms) }
+  candidates.first_from(0)
+}
+
+// Links the last group of a path to a bottom, and each of the others to what the next one released.
+fn Links.shift_links(edit self, path: [Size], bottom: Size) {
   var high = bottom
-  loop {
-    low = search.source[high]
-    lost = @up[low]
-    @up[low] = high
-    @down[high] = low
-    high = lost else return
-    @down[high] = none
-  }
+  for low in reverse path { high = @link(low, high) else return }
 }
 
-// Follows the links, and picks each chain's highest group that the last search didn't reach. The
-// search went on from that group, so it reached all that's greater, and no other pick is.
+// Follows the links, and picks each chain's highest group that the last survey didn't reach. The
+// survey went on from that group, so it reached all that's greater, and no other pick is.
 fn number_chains(relation: Relation, links: Links, reached: BitSet) -> GroupChains {
   var chain_of: List<Size> = List.filled(relation.size(), 0), picks = List<Size>()
   for group in relation.ascending {
