@@ -100,7 +100,7 @@ fn Links.tops(self) -> List<Size> {
 fn Links.link_up(edit self, relation: Relation, top: Size, steps: [BitSet], edit tried: BitSet) {
   var path: List<Size> = [top]
   while path.last() is some(low) {
-    high = @next_to_try(relation.above[low], steps[path.size - 1], tried) else {
+    high = @next_to_try(copy relation.above[low], steps[path.size - 1], tried) else {
       _ = path.pop()
       continue
     }

@@ -24,6 +24,9 @@ pub type Groups {
   pub readonly leaders: List<Size> = [],  // Each group's first item, which stands for the rest.
   runs: List<List<Size>> = [],  // Every group, in lists that ascend. They needn't be the fewest.
 }
+  claim @leaders.size == @relation.below.size
+  claim every group in @group_of { group < @leaders.size }
+  claim every group, leader in @leaders { leader < @group_of.size and @group_of[leader] == group }
 
 // Finds the order among the items at the positions from 0 up to `count`.
 pub fn discover<E>(count: Size, compare: fn(Size, Size) -> Comparison fails E) -> Groups {
@@ -33,8 +36,10 @@ pub fn discover<E>(count: Size, compare: fn(Size, Size) -> Comparison fails E) -
 }
 
 fn Groups.add_item<E>(edit self, compare: fn(Size, Size) -> Comparison fails E) {
-  var placement = Placement.new(@relation.size())
+  var placement = Placement.new(@relation)
   for run in @runs {
+    invariant placement.fits(@relation)
+
     if @search(run, edit placement, compare) is some(group) {
       @group_of.push(group)
       return
@@ -53,6 +58,11 @@ fn Groups.search<E>(
   edit placement: Placement,
   compare: fn(Size, Size) -> Comparison fails E,
 ) -> Size? {
+  proved require placement.fits(@relation)
+  claim placement.fits(@relation)
+  claim if succeeds and result is some(group) { group < @leaders.size }
+  decreases run.size
+
   if run.is_empty() { return none }
   middle = run.size / 2
   group = run[middle]
@@ -69,6 +79,9 @@ fn Groups.settle<E>(
   edit placement: Placement,
   compare: fn(Size, Size) -> Comparison fails E,
 ) -> Comparison {
+  proved require placement.fits(@relation), placement.is_open(group)
+  claim placement.fits(@relation)
+
   (first, second) = (@group_of.size, @leaders[group])
   answer = compare(first, second)
   if not placement.allows(group, answer) { fail Inconsistent { first, second, answer } }
@@ -85,6 +98,8 @@ fn Groups.settle<E>(
 
 // Starts a group for the next item.
 fn Groups.add_group(edit self, placement: Placement) {
+  proved require placement.fits(@relation)
+
   group = @relation.size()
   join_run(edit @runs, group, placement)
   @relation.add(placement.lesser, placement.greater)

@@ -5,7 +5,7 @@
 
 import bitset { BitSet }
 import ./comparison { Comparison }
-import ./relation { Relation }
+import ./relation { Relation, is_closed }
 
 pub type Placement {
   pub readonly lesser: BitSet,   // The groups that are known to be less than the item.
@@ -14,8 +14,10 @@ pub type Placement {
   maybe_greater: BitSet,         // Those that could be greater or equal.
 }
 
-pub fn Placement.new(group_count: Size) -> Placement {
-  everything = BitSet.new().complement(group_count)
+pub fn Placement.new(relation: Relation) -> Placement {
+  claim result.fits(relation)
+
+  everything = BitSet.new().complement(relation.size())
   Placement {
     lesser: BitSet.new(),
     greater: BitSet.new(),
@@ -42,6 +44,9 @@ pub fn Placement.allows(self, group: Size, answer: Comparison) -> Bool {
 
 // Records that the item is less than a group.
 pub fn Placement.put_below(edit self, relation: Relation, group: Size) {
+  proved require @fits(relation), @is_open(group), @allows(group, :less)
+  claim @fits(relation)
+
   @greater.add(group)
   @greater.add_all(relation.above[group])
   @maybe_lesser.retain_all(relation.below[group])
@@ -49,6 +54,9 @@ pub fn Placement.put_below(edit self, relation: Relation, group: Size) {
 
 // Records that the item is greater than a group.
 pub fn Placement.put_above(edit self, relation: Relation, group: Size) {
+  proved require @fits(relation), @is_open(group), @allows(group, :greater)
+  claim @fits(relation)
+
   @lesser.add(group)
   @lesser.add_all(relation.below[group])
   @maybe_greater.retain_all(relation.above[group])
@@ -57,8 +65,27 @@ pub fn Placement.put_above(edit self, relation: Relation, group: Size) {
 // Records that the item is incomparable with a group. It can't then be above anything that's above
 // the group, or below anything that's below it.
 pub fn Placement.put_beside(edit self, relation: Relation, group: Size) {
+  proved require @fits(relation), @is_open(group)
+  claim @fits(relation)
+
   @maybe_lesser.remove(group)
   @maybe_lesser.remove_all(relation.above[group])
   @maybe_greater.remove(group)
   @maybe_greater.remove_all(relation.below[group])
+}
+
+// Nothing that's known, or still thought possible, would break the order.
+pub spec fn Placement.fits(self, relation: Relation) -> Bool {
+  is_closed(@lesser, relation.below)
+    and is_closed(@maybe_lesser, relation.below)
+    and is_closed(@greater, relation.above)
+    and is_closed(@maybe_greater, relation.above)
+    and (every group: Int {
+      if @lesser.has(group) { @maybe_lesser.has(group) }
+    })
+    and (every group: Int {
+      if @greater.has(group) { @maybe_greater.has(group) }
+    })
+    and relation.is_all_less(@lesser, @maybe_greater)
+    and relation.is_all_less(@maybe_lesser, @greater)
 }

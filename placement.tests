@@ -11,7 +11,7 @@ fn Placement.open_groups(self) -> List<Size> {
 }
 
 test "an item that's above a group is above all that's below it" {
-  var placement = Placement.new(5)
+  var placement = Placement.new(ladder_and_stray())
   placement.put_above(ladder_and_stray(), 2)
   expect placement.lesser.list() == [0, 1, 2]
   expect placement.open_groups() == [3, 4]
@@ -20,7 +20,7 @@ test "an item that's above a group is above all that's below it" {
 }
 
 test "an item that's below a group is below all that's above it" {
-  var placement = Placement.new(5)
+  var placement = Placement.new(ladder_and_stray())
   placement.put_below(ladder_and_stray(), 1)
   expect placement.greater.list() == [1, 2, 3]
   expect placement.open_groups() == [0, 4]
@@ -28,14 +28,14 @@ test "an item that's below a group is below all that's above it" {
 }
 
 test "an item between two rungs is incomparable with the stray" {
-  var placement = Placement.new(5)
+  var placement = Placement.new(ladder_and_stray())
   placement.put_above(ladder_and_stray(), 1)
   placement.put_below(ladder_and_stray(), 2)
   expect placement.open_groups() == []
 }
 
 test "an item that's beside both ends of the ladder is beside all of it" {
-  var placement = Placement.new(5)
+  var placement = Placement.new(ladder_and_stray())
   placement.put_beside(ladder_and_stray(), 0)
   expect placement.open_groups() == [1, 2, 3, 4]
   placement.put_beside(ladder_and_stray(), 3)

@@ -9,6 +9,13 @@ pub type Relation {
   pub readonly above: List<BitSet> = [],    // For each group, all the groups that are greater.
   pub readonly ascending: List<Size> = [],  // Every group, each after all that are less than it.
 }
+  claim @above.size == @below.size and @ascending.size == @below.size
+  claim mirrors(@below, @above) and mirrors(@above, @below)
+  claim is_transitive(@below)
+  claim lists_each_once(@ascending, @below.size)
+  claim every later in 0..@ascending.size {
+    every earlier in 0..later + 1 { not @below[@ascending[earlier]].has(@ascending[later]) }
+  }
 
 pub fn Relation.new() -> Relation { Relation {} }
 
@@ -22,12 +29,100 @@ pub fn Relation.compare(self, a: Size, b: Size) -> Comparison {
 
 // Adds a group, given all the groups that are less than it and all that are greater.
 pub fn Relation.add(edit self, take lesser: BitSet, take greater: BitSet) {
+  proved require is_closed(lesser, @below), is_closed(greater, @above)
+  proved require @is_all_less(lesser, greater)
+  claim @below.size == old @below.size + 1
+  claim every high in 0..old @below.size {
+    every low in 0..old @below.size { @below[high].has(low) == (old @below)[high].has(low) }
+  }
+
+  claim every other in 0..old @below.size {
+    @below[old @below.size].has(other) == (old lesser).has(other)
+      and @below[other].has(old @below.size) == (old greater).has(other)
+  }
+
   group = @size()
-  for low in lesser.list() { @above[low].add(group) }
-  for high in greater.list() { @below[high].add(group) }
+  add_to_rows(edit @above, lesser, group)
+  add_to_rows(edit @below, greater, group)
 
   at = @ascending.find_where(other => greater.has(other)) else @ascending.size
   @ascending.insert(at, group)
   @below.push(lesser)
   @above.push(greater)
+}
+
+fn add_to_rows(edit rows: List<BitSet>, chosen: BitSet, group: Size) {
+  proved require every row: Int {
+    if chosen.has(row) { 0 <= row < rows.size }
+  }
+
+  claim rows.size == old rows.size
+  claim every row in 0..rows.size {
+    every other: Int {
+      rows[row].has(other) == ((old rows)[row].has(other) or (other == group and chosen.has(row)))
+    }
+  }
+
+  listed = chosen.list()
+  for done, next in listed {
+    invariant rows.size == old rows.size
+    invariant every row in 0..rows.size {
+      every other: Int {
+        rows[row].has(other)
+          == ((old rows)[row].has(other) or (other == group and listed[..done].has(row)))
+      }
+    }
+
+    rows[next].add(group)
+  }
+}
+
+// Each group in a row has that row's group in its own opposite row.
+spec fn mirrors(rows: [BitSet], opposite: [BitSet]) -> Bool {
+  every a in 0..rows.size {
+    every b: Int {
+      if rows[a].has(b) { 0 <= b < opposite.size and opposite[b].has(a) }
+    }
+  }
+}
+
+spec fn is_transitive(rows: [BitSet]) -> Bool {
+  every a in 0..rows.size {
+    every b in 0..rows.size {
+      every c in 0..rows.size {
+        if rows[a].has(b) and rows[b].has(c) { rows[a].has(c) }
+      }
+    }
+  }
+}
+
+// The list has each number from 0 up to `count`, once, and nothing else.
+pub spec fn lists_each_once(numbers: [Size], count: Int) -> Bool {
+  (every number in numbers { number < count })
+    and (every number in 0..count {
+      any at in 0..numbers.size { numbers[at] == number }
+    })
+    and every j in 0..numbers.size {
+      every i in 0..j { numbers[i] != numbers[j] }
+    }
+}
+
+// The set has only groups, and has the whole row of each.
+pub spec fn is_closed(set: BitSet, rows: [BitSet]) -> Bool {
+  (every a: Int {
+    if set.has(a) { 0 <= a < rows.size }
+  })
+    and every a in 0..rows.size {
+      every b in 0..rows.size {
+        if set.has(a) and rows[a].has(b) { set.has(b) }
+      }
+    }
+}
+
+pub spec fn Relation.is_all_less(self, lows: BitSet, highs: BitSet) -> Bool {
+  every high in 0..@below.size {
+    every low in 0..@below.size {
+      if lows.has(low) and highs.has(high) { @below[high].has(low) }
+    }
+  }
 }
