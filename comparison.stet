@@ -9,3 +9,54 @@ pub table Comparison.of(is_at_most: Bool, is_at_least: Bool) -> Comparison {
   false | true  => :greater
   false | false => :incomparable
 }
+
+// The comparison answers for any two items, and its answers describe one order: swapping the items
+// swaps less with greater, and "at most" carries over from one item to the next. What it says of an
+// item and itself doesn't matter, since that's never asked.
+pub spec fn is_consistent<T, E>(items: [T], compare: fn(T, T) -> Comparison fails E) -> Bool {
+  opaque
+
+  (every a in 0..items.size {
+    every b in 0..items.size {
+      a == b
+        or (compare(items[a], items[b]) returns answer and answer == standing(items, compare, a, b))
+    }
+  })
+    and every a in 0..items.size {
+      every b in 0..items.size {
+        every c in 0..items.size {
+          if is_at_most(items, compare, a, b) and is_at_most(items, compare, b, c) {
+            is_at_most(items, compare, a, c)
+          }
+        }
+      }
+    }
+}
+
+// Whether the item at position `a` is at most the one at `b`.
+pub spec fn is_at_most<T, E>(
+  items: [T],
+  compare: fn(T, T) -> Comparison fails E,
+  a: Int,
+  b: Int,
+) -> Bool {
+  opaque
+
+  claim if a == b { result }
+
+  a == b
+    or (0 <= a < items.size
+      and 0 <= b < items.size
+      and compare(items[a], items[b]) returns answer
+      and answer is :less | :equal)
+}
+
+// How the item at position `a` stands to the one at `b`.
+pub spec fn standing<T, E>(
+  items: [T],
+  compare: fn(T, T) -> Comparison fails E,
+  a: Int,
+  b: Int,
+) -> Comparison {
+  Comparison.of(is_at_most(items, compare, a, b), is_at_most(items, compare, b, a))
+}

@@ -3,8 +3,10 @@
 // Items are taken one at a time, and each is compared with the groups found so far. Those are kept
 // in ascending runs, so that one answer from the middle of a run settles much of it.
 
-import ./comparison { Comparison }
-import ./placement { Placement }
+part proofs/discovery
+
+import ./comparison { Comparison, is_at_most, is_consistent, standing }
+import ./placement { Placement, can_stand }
 import ./relation { Relation }
 
 // Comparing the items at these two positions gave an answer that the earlier answers rule out.
@@ -27,22 +29,52 @@ pub type Groups {
   claim @leaders.size == @relation.below.size
   claim every group in @group_of { group < @leaders.size }
   claim every group, leader in @leaders { leader < @group_of.size and @group_of[leader] == group }
+  claim every group in 0..@leaders.size { is_in_a_run(@runs, group) }
 
-// Finds the order among the items at the positions from 0 up to `count`.
-pub fn discover<E>(count: Size, compare: fn(Size, Size) -> Comparison fails E) -> Groups {
+pub fn discover<T, E>(items: [T], compare: fn(T, T) -> Comparison fails E) -> Groups {
+  claim if succeeds { result.group_of.size == items.size }
+  claim if is_consistent(items, compare) { succeeds and result.follows(items, compare) }
+
   var groups = Groups {}
-  for _ in 0..count { groups.add_item(compare) }
+  for item in 0..items.size {
+    invariant groups.group_of.size == item
+    invariant if is_consistent(items, compare) { groups.follows(items, compare) }
+
+    groups.add_item(items, compare)
+  }
+
   groups
 }
 
-fn Groups.add_item<E>(edit self, compare: fn(Size, Size) -> Comparison fails E) {
-  var placement = Placement.new(@relation)
-  for run in @runs {
-    invariant placement.fits(@relation)
+fn Groups.add_item<T, E>(edit self, items: [T], compare: fn(T, T) -> Comparison fails E) {
+  spec was_right = is_consistent(items, compare) and (old self).follows(items, compare)
+  spec truth = (old self).standings(items, compare)
 
-    if @search(run, edit placement, compare) is some(group) {
+  proved require @group_of.size < items.size
+  claim if succeeds { @group_of.size == old @group_of.size + 1 }
+  claim if was_right { succeeds and @follows(items, compare) }
+
+  proof if was_right { next_item_can_stand(self, items, compare) }
+  var placement = Placement.new(@relation)
+  for done, run in @runs {
+    invariant placement.fits(@relation)
+    invariant if was_right { placement.is_true(truth, @relation) }
+    invariant every earlier in 0..done {
+      every group in @runs[earlier] { not placement.is_open(group) }
+    }
+
+    if @search(run, edit placement, items, compare) is some(group) {
       @group_of.push(group)
       return
+    }
+  }
+
+  prove every group in 0..@leaders.size { not placement.is_open(group) }
+  prove if was_right {
+    every group in 0..@leaders.size {
+      placement.lesser.has(group) == is_at_most(items, compare, @leaders[group], @group_of.size)
+        and placement.greater.has(group)
+          == is_at_most(items, compare, @group_of.size, @leaders[group])
     }
   }
 
@@ -52,38 +84,69 @@ fn Groups.add_item<E>(edit self, compare: fn(Size, Size) -> Comparison fails E) 
 // Settles how the next item stands to each group of a run, unless it finds a group that the item is
 // equal to, which it returns. Starting from the middle makes this a binary search, since the groups
 // that an answer has settled aren't asked about.
-fn Groups.search<E>(
+fn Groups.search<T, E>(
   self,
   run: [Size],
   edit placement: Placement,
-  compare: fn(Size, Size) -> Comparison fails E,
+  items: [T],
+  compare: fn(T, T) -> Comparison fails E,
 ) -> Size? {
-  proved require placement.fits(@relation)
+  spec truth = @standings(items, compare)
+
+  proved require @group_of.size < items.size, placement.fits(@relation)
   claim placement.fits(@relation)
   claim if succeeds and result is some(group) { group < @leaders.size }
+  claim every group: Size {
+    if placement.is_open(group) { (old placement).is_open(group) }
+  }
+
+  claim if succeeds and result is none {
+    every group in run { not placement.is_open(group) }
+  }
+
+  claim if is_consistent(items, compare) and (old placement).is_true(truth, @relation) {
+    succeeds
+      and placement.is_true(truth, @relation)
+      and if result is some(group) { truth[group] == :equal }
+  }
+
   decreases run.size
 
   if run.is_empty() { return none }
   middle = run.size / 2
   group = run[middle]
-  if placement.is_open(group) and @settle(group, edit placement, compare) == :equal { return group }
+  if placement.is_open(group) and @settle(group, edit placement, items, compare) == :equal {
+    return group
+  }
 
-  @search(run[..middle], edit placement, compare)
-    else @search(run[middle + 1..], edit placement, compare)
+  @search(run[..middle], edit placement, items, compare)
+    else @search(run[middle + 1..], edit placement, items, compare)
 }
 
 // Compares the next item with an open group, and returns the answer.
-fn Groups.settle<E>(
+fn Groups.settle<T, E>(
   self,
   group: Size,
   edit placement: Placement,
-  compare: fn(Size, Size) -> Comparison fails E,
+  items: [T],
+  compare: fn(T, T) -> Comparison fails E,
 ) -> Comparison {
-  proved require placement.fits(@relation), placement.is_open(group)
+  spec truth = @standings(items, compare)
+
+  proved require @group_of.size < items.size, placement.fits(@relation), placement.is_open(group)
   claim placement.fits(@relation)
+  claim every other: Size {
+    if placement.is_open(other) { (old placement).is_open(other) }
+  }
+
+  claim if succeeds and result != :equal { not placement.is_open(group) }
+  claim if is_consistent(items, compare) and (old placement).is_true(truth, @relation) {
+    succeeds and placement.is_true(truth, @relation) and result == truth[group]
+  }
 
   (first, second) = (@group_of.size, @leaders[group])
-  answer = compare(first, second)
+  proof if is_consistent(items, compare) { answers_truly(items, compare, first, second) }
+  answer = compare(items[first], items[second])
   if not placement.allows(group, answer) { fail Inconsistent { first, second, answer } }
 
   match answer {
@@ -99,6 +162,9 @@ fn Groups.settle<E>(
 // Starts a group for the next item.
 fn Groups.add_group(edit self, placement: Placement) {
   proved require placement.fits(@relation)
+  claim @leaders == old @leaders + [old @group_of.size]
+  claim @group_of == old @group_of + [old @leaders.size]
+  claim @relation.extends(old @relation, placement.lesser, placement.greater)
 
   group = @relation.size()
   join_run(edit @runs, group, placement)
@@ -109,6 +175,11 @@ fn Groups.add_group(edit self, placement: Placement) {
 
 // Puts a new group in the first run that still ascends with it, or else in a run of its own.
 fn join_run(edit runs: List<List<Size>>, group: Size, placement: Placement) {
+  claim is_in_a_run(runs, group)
+  claim every other: Size {
+    if is_in_a_run(old runs, other) { is_in_a_run(runs, other) }
+  }
+
   for edit run in runs {
     at = run.partition_point(other => placement.lesser.has(other))
     if at == run.size or placement.greater.has(run[at]) {
@@ -118,4 +189,28 @@ fn join_run(edit runs: List<List<Size>>, group: Size, placement: Placement) {
   }
 
   runs.push([group])
+}
+
+spec fn is_in_a_run(runs: [List<Size>], group: Int) -> Bool {
+  any run in runs {
+    any member in run { member == group }
+  }
+}
+
+// Each item is equal to its group's leader, and the leaders compare as their groups do.
+pub spec fn Groups.follows<T, E>(
+  self,
+  items: [T],
+  compare: fn(T, T) -> Comparison fails E,
+) -> Bool {
+  (every item, group in @group_of {
+    is_at_most(items, compare, item, @leaders[group])
+      and is_at_most(items, compare, @leaders[group], item)
+  })
+    and every high in 0..@leaders.size {
+      every low in 0..@leaders.size {
+        @relation.below[high].has(low)
+          == (low != high and is_at_most(items, compare, @leaders[low], @leaders[high]))
+      }
+    }
 }

@@ -16,6 +16,9 @@ pub type Placement {
 
 pub fn Placement.new(relation: Relation) -> Placement {
   claim result.fits(relation)
+  claim every truth: List<Comparison> {
+    if can_stand(truth, relation) { result.is_true(truth, relation) }
+  }
 
   everything = BitSet.new().complement(relation.size())
   Placement {
@@ -46,6 +49,7 @@ pub fn Placement.allows(self, group: Size, answer: Comparison) -> Bool {
 pub fn Placement.put_below(edit self, relation: Relation, group: Size) {
   proved require @fits(relation), @is_open(group), @allows(group, :less)
   claim @fits(relation)
+  claim @is_step_from(old self, relation, group, :less)
 
   @greater.add(group)
   @greater.add_all(relation.above[group])
@@ -56,6 +60,7 @@ pub fn Placement.put_below(edit self, relation: Relation, group: Size) {
 pub fn Placement.put_above(edit self, relation: Relation, group: Size) {
   proved require @fits(relation), @is_open(group), @allows(group, :greater)
   claim @fits(relation)
+  claim @is_step_from(old self, relation, group, :greater)
 
   @lesser.add(group)
   @lesser.add_all(relation.below[group])
@@ -67,6 +72,7 @@ pub fn Placement.put_above(edit self, relation: Relation, group: Size) {
 pub fn Placement.put_beside(edit self, relation: Relation, group: Size) {
   proved require @fits(relation), @is_open(group)
   claim @fits(relation)
+  claim @is_step_from(old self, relation, group, :incomparable)
 
   @maybe_lesser.remove(group)
   @maybe_lesser.remove_all(relation.above[group])
@@ -88,4 +94,48 @@ pub spec fn Placement.fits(self, relation: Relation) -> Bool {
     })
     and relation.is_all_less(@lesser, @maybe_greater)
     and relation.is_all_less(@maybe_lesser, @greater)
+}
+
+// An item could stand to the groups as `truth` says, and the order would still be transitive.
+pub spec fn can_stand(truth: [Comparison], relation: Relation) -> Bool {
+  truth.size == relation.below.size and every high in 0..truth.size {
+    every low in 0..truth.size {
+      if relation.below[high].has(low) {
+        (truth[high] is :less | :incomparable or truth[low] == :greater)
+          and (truth[low] is :greater | :incomparable or truth[high] == :less)
+      } else {
+        low == high
+          or truth[low] is :less | :incomparable
+          or truth[high] is :greater | :incomparable
+      }
+    }
+  }
+}
+
+// Nothing that's been concluded is wrong, if the item really stands to each group as `truth` says.
+pub spec fn Placement.is_true(self, truth: [Comparison], relation: Relation) -> Bool {
+  can_stand(truth, relation) and every group, answer in truth {
+    @allows(group, answer)
+      and (not @lesser.has(group) or answer == :greater)
+      and (not @greater.has(group) or answer == :less)
+  }
+}
+
+// An answer settles its group, opens no other, and leads to nothing false if it's true itself.
+pub spec fn Placement.is_step_from(
+  self,
+  before: Placement,
+  relation: Relation,
+  group: Size,
+  answer: Comparison,
+) -> Bool {
+  not @is_open(group)
+    and (every other: Size {
+      if @is_open(other) { before.is_open(other) }
+    })
+    and every truth: List<Comparison> {
+      if before.is_true(truth, relation) and truth.get(group) == answer {
+        @is_true(truth, relation)
+      }
+    }
 }

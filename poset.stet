@@ -7,7 +7,7 @@ pub module
 
 import bitset { BitSet }
 import ./chains { fewest_chains }
-import ./comparison
+import ./comparison { is_consistent }
 import ./discovery { Groups }
 import ./layers { layer_numbers }
 import ./neighbors { groups_just_above, groups_just_below }
@@ -39,7 +39,19 @@ pub data Cover {
 // earlier ones. A contradiction in a pair that's skipped can't be noticed.
 pub fn sort<T, E>(items: [T], compare: fn(T, T) -> Comparison fails E) -> Poset
     fails E | Inconsistent {
-  groups = discovery.discover(items.size, (a, b) => compare(items[a], items[b]))
+  claim if succeeds { result.size() == items.size }
+
+  // With a consistent comparison it succeeds, and knows what that would say of any two items.
+  claim if is_consistent(items, compare) {
+    succeeds and every a in 0..items.size {
+      every b in 0..items.size {
+        a == b or (compare(items[a], items[b]) returns answer and result.compare(a, b) == answer)
+      }
+    }
+  }
+
+  groups = discovery.discover(items, compare)
+  proof if is_consistent(items, compare) { discovery.knows_every_pair(groups, items, compare) }
   Poset { order: stable_order(groups.relation, groups.group_of), groups }
 }
 

@@ -31,15 +31,7 @@ pub fn Relation.compare(self, a: Size, b: Size) -> Comparison {
 pub fn Relation.add(edit self, take lesser: BitSet, take greater: BitSet) {
   proved require is_closed(lesser, @below), is_closed(greater, @above)
   proved require @is_all_less(lesser, greater)
-  claim @below.size == old @below.size + 1
-  claim every high in 0..old @below.size {
-    every low in 0..old @below.size { @below[high].has(low) == (old @below)[high].has(low) }
-  }
-
-  claim every other in 0..old @below.size {
-    @below[old @below.size].has(other) == (old lesser).has(other)
-      and @below[other].has(old @below.size) == (old greater).has(other)
-  }
+  claim @extends(old self, old lesser, old greater)
 
   group = @size()
   add_to_rows(edit @above, lesser, group)
@@ -125,4 +117,17 @@ pub spec fn Relation.is_all_less(self, lows: BitSet, highs: BitSet) -> Bool {
       if lows.has(low) and highs.has(high) { @below[high].has(low) }
     }
   }
+}
+
+// The relation has one more group than before, between these others, and nothing else has changed.
+pub spec fn Relation.extends(self, before: Relation, lesser: BitSet, greater: BitSet) -> Bool {
+  added = before.below.size
+  @below.size == added + 1
+    and (every high in 0..added {
+      every low in 0..added { @below[high].has(low) == before.below[high].has(low) }
+    })
+    and every other in 0..added {
+      @below[added].has(other) == lesser.has(other)
+        and @below[other].has(added) == greater.has(other)
+    }
 }
