@@ -35,9 +35,15 @@ pub fn discover<T, E>(items: [T], compare: fn(T, T) -> Comparison fails E) -> Gr
   claim if succeeds { result.group_of.size == items.size }
   claim if is_consistent(items, compare) { succeeds and result.follows(items, compare) }
 
+  // An item is only ever compared with an earlier one, and no pair is compared twice.
+  claim before ask(_, later, earlier) {
+    earlier < later and ask(first: later, second: earlier) never called
+  }
+
   var groups = Groups {}
   for item in 0..items.size {
     invariant groups.group_of.size == item
+    invariant ask never failed and every ask(_, later) returned _ { later < item }
     invariant if is_consistent(items, compare) { groups.follows(items, compare) }
 
     groups.add_item(items, compare)
@@ -53,11 +59,22 @@ fn Groups.add_item<T, E>(edit self, items: [T], compare: fn(T, T) -> Comparison 
   proved require @group_of.size < items.size
   claim if succeeds { @group_of.size == old @group_of.size + 1 }
   claim if was_right { succeeds and @follows(items, compare) }
+  claim before ask(_, later, earlier) {
+    earlier < later and later == old @group_of.size and ask(second: earlier) never called
+  }
+
+  claim if succeeds {
+    ask never failed and every ask(_, later) returned _ { later == old @group_of.size }
+  }
 
   proof if was_right { next_item_can_stand(self, items, compare) }
   var placement = Placement.new(@relation)
   for done, run in @runs {
     invariant placement.fits(@relation)
+    invariant ask never failed and every ask(_, later, earlier) returned _ {
+      later == @group_of.size and not @may_ask(earlier, placement)
+    }
+
     invariant if was_right { placement.is_true(truth, @relation) }
     invariant every earlier in 0..done {
       every group in @runs[earlier] { not placement.is_open(group) }
@@ -110,6 +127,20 @@ fn Groups.search<T, E>(
       and if result is some(group) { truth[group] == :equal }
   }
 
+  claim before ask(_, later, earlier) {
+    later == @group_of.size
+      and @may_ask(earlier, old placement)
+      and ask(second: earlier) never called
+  }
+
+  claim if succeeds {
+    ask never failed and every ask(_, later) returned _ { later == @group_of.size }
+  }
+
+  claim if succeeds and result is none {
+    every ask(_, _, earlier) returned _ { not @may_ask(earlier, placement) }
+  }
+
   decreases run.size
 
   if run.is_empty() { return none }
@@ -146,7 +177,7 @@ fn Groups.settle<T, E>(
 
   (first, second) = (@group_of.size, @leaders[group])
   proof if is_consistent(items, compare) { answers_truly(items, compare, first, second) }
-  answer = compare(items[first], items[second])
+  answer = ask(items, first, second, compare)
   if not placement.allows(group, answer) { fail Inconsistent { first, second, answer } }
 
   match answer {
@@ -157,6 +188,17 @@ fn Groups.settle<T, E>(
   }
 
   answer
+}
+
+// Every comparison has to go through here, since the claims about what's asked only see these
+// calls.
+fn ask<T, E>(
+  items: [T],
+  first: Size,
+  second: Size,
+  compare: fn(T, T) -> Comparison fails E,
+) -> Comparison {
+  compare(items[first], items[second])
 }
 
 // Starts a group for the next item.
@@ -213,4 +255,9 @@ pub spec fn Groups.follows<T, E>(
           == (low != high and is_at_most(items, compare, @leaders[low], @leaders[high]))
       }
     }
+}
+
+// The item leads a group that's still open.
+spec fn Groups.may_ask(self, item: Size, placement: Placement) -> Bool {
+  item < @group_of.size and @leaders[@group_of[item]] == item and placement.is_open(@group_of[item])
 }
