@@ -4,12 +4,38 @@ import ./relation { Relation }
 
 // Returns each group's layer, which is the first one above all the groups that are less than it.
 pub fn layer_numbers(relation: Relation) -> List<Size> {
+  claim result.size == relation.below.size
+  claim every group in 0..result.size { is_layer_of(relation, result, group) }
+
   var layer_of: List<Size> = List.filled(relation.size(), 0)
-  for group in relation.ascending {
-    var layer: Size = 0
-    for lower in relation.below[group].list() { layer = max(layer, layer_of[lower] + 1) }
-    layer_of[group] = layer
+  for done, group in relation.ascending {
+    invariant layer_of.size == relation.below.size
+    invariant every at in 0..done { is_layer_of(relation, layer_of, relation.ascending[at]) }
+
+    layer_of[group] = layer_over(relation.below[group].list(), layer_of)
   }
 
   layer_of
+}
+
+// Returns the first layer that's above all of these groups.
+fn layer_over(groups: [Size], layer_of: [Size]) -> Size {
+  proved require every group in groups { group < layer_of.size }
+  claim every group in groups { layer_of[group] < result }
+  claim result == 0 or any group in groups { layer_of[group] + 1 == result }
+
+  var layer: Size = 0
+  for group in groups { layer = max(layer, layer_of[group] + 1) }
+  layer
+}
+
+pub spec fn is_layer_of(relation: Relation, layer_of: [Size], group: Int) -> Bool {
+  require layer_of.size == relation.below.size, 0 <= group < layer_of.size
+
+  lesser = relation.below[group]
+  (every low in 0..layer_of.size {
+    if lesser.has(low) { layer_of[low] < layer_of[group] }
+  })
+    and (layer_of[group] == 0
+      or any low in 0..layer_of.size { lesser.has(low) and layer_of[low] + 1 == layer_of[group] })
 }

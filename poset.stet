@@ -6,6 +6,7 @@
 pub module
 
 import bitset { BitSet }
+import ./buckets { is_partition, positions_by_label }
 import ./chains { fewest_chains }
 import ./comparison { is_consistent }
 import ./discovery { Groups }
@@ -68,11 +69,36 @@ pub fn Poset.compare(self, a: Size, b: Size) -> Comparison {
 // The items in layers, lowest first. An item is in the first layer that's above everything less
 // than it, so no item is less than another in its layer. Each layer is in the input's order.
 pub fn Poset.layers(self) -> List<List<Size>> {
+  claim is_partition(result, @size())
+
+  // Whatever is less than an item is in a lower layer.
+  claim every i, lower in result {
+    every j, upper in result {
+      every a in lower {
+        every b in upper {
+          if @compare(a, b) == :less { i < j }
+        }
+      }
+    }
+  }
+
+  // No item could be in a lower layer than it is.
+  claim every j in 1..result.size {
+    every b in result[j] {
+      any a in result[j - 1] { @compare(a, b) == :less }
+    }
+  }
+
   layer_of = layer_numbers(@groups.relation)
-  var layers = List<List<Size>>()
-  for item, group in @groups.group_of {
-    layers.grow_to(layer_of[group] + 1, [])
-    layers[layer_of[group]].push(item)
+  count = if layer_of.max() is some(highest) { highest + 1 } else { 0 }
+  layers = positions_by_label(@groups.group_of.map(group => layer_of[group]), count)
+  prove every group, leader in @groups.leaders { layers[layer_of[group]].has(leader) }
+  prove every j in 1..layers.size {
+    every b in layers[j] {
+      any low in 0..layer_of.size {
+        layer_of[low] == j - 1 and @groups.relation.below[@groups.group_of[b]].has(low)
+      }
+    }
   }
 
   layers
