@@ -5,13 +5,15 @@
 
 pub module
 
+part proofs/poset
+
 import bitset { BitSet }
 import ./buckets { is_partition, positions_by_label }
 import ./chains { fewest_chains }
 import ./comparison { is_consistent }
 import ./discovery { Groups }
 import ./layers { layer_numbers }
-import ./neighbors { groups_just_above, groups_just_below }
+import ./neighbors { are_neighbors, groups_just_above, groups_just_below }
 import ./order { stable_order }
 
 pub type Comparison = comparison.Comparison
@@ -62,6 +64,7 @@ pub fn Poset.size(self) -> Size { @groups.group_of.size }
 // How the item at position `a` stands to the one at `b`, whether that was asked or inferred.
 pub fn Poset.compare(self, a: Size, b: Size) -> Comparison {
   require a < @size(), b < @size()
+  claim (result == :less) == @is_less(a, b) and (result == :greater) == @is_less(b, a)
 
   @groups.relation.compare(@groups.group_of[a], @groups.group_of[b])
 }
@@ -76,7 +79,7 @@ pub fn Poset.layers(self) -> List<List<Size>> {
     every j, upper in result {
       every a in lower {
         every b in upper {
-          if @compare(a, b) == :less { i < j }
+          if @is_less(a, b) { i < j }
         }
       }
     }
@@ -85,7 +88,7 @@ pub fn Poset.layers(self) -> List<List<Size>> {
   // No item could be in a lower layer than it is.
   claim every j in 1..result.size {
     every b in result[j] {
-      any a in result[j - 1] { @compare(a, b) == :less }
+      any a in result[j - 1] { @is_less(a, b) }
     }
   }
 
@@ -107,14 +110,20 @@ pub fn Poset.layers(self) -> List<List<Size>> {
 // The items that are greater than `item` with nothing in between, in the input's order.
 pub fn Poset.just_above(self, item: Size) -> List<Size> {
   require item < @size()
+  claim every other in 0..@size() { result.has(other) == @is_next(item, other) }
+  claim @is_in_input_order(result)
 
+  proof neighbors_follow_groups(self)
   @items_in(groups_just_above(@groups.relation, @groups.group_of[item]))
 }
 
 // The items that are less than `item` with nothing in between, in the input's order.
 pub fn Poset.just_below(self, item: Size) -> List<Size> {
   require item < @size()
+  claim every other in 0..@size() { result.has(other) == @is_next(other, item) }
+  claim @is_in_input_order(result)
 
+  proof neighbors_follow_groups(self)
   @items_in(groups_just_below(@groups.relation, @groups.group_of[item]))
 }
 
@@ -128,10 +137,41 @@ pub fn Poset.cover(self) -> Cover {
 }
 
 fn Poset.items_in(self, chosen: BitSet) -> List<Size> {
+  claim every item, group in @groups.group_of { result.has(item) == chosen.has(group) }
+  claim @is_in_input_order(result)
+
   var items = List<Size>()
   for item, group in @groups.group_of {
+    invariant every found in items { found < item }
+    invariant every earlier in 0..item {
+      items.has(earlier) == chosen.has(@groups.group_of[earlier])
+    }
+
+    invariant @is_in_input_order(items)
+
     if chosen.has(group) { items.push(item) }
   }
 
   items
+}
+
+// The claims above are written in these terms.
+
+// The same as `compare(a, b) == :less`.
+pub spec fn Poset.is_less(self, a: Int, b: Int) -> Bool {
+  0 <= a < @size()
+    and 0 <= b < @size()
+    and @groups.relation.below[@groups.group_of[b]].has(@groups.group_of[a])
+}
+
+pub spec fn Poset.is_next(self, low: Int, high: Int) -> Bool {
+  opaque
+
+  @is_less(low, high)
+    and every between in 0..@size() { not (@is_less(low, between) and @is_less(between, high)) }
+}
+
+pub spec fn Poset.is_in_input_order(self, items: [Size]) -> Bool {
+  (every item in items { item < @size() })
+    and every at in 1..items.size { items[at - 1] < items[at] }
 }
