@@ -1,35 +1,142 @@
 // Lines the items up so that none comes before a lesser one.
 
+part proofs/order
+
 import bitset { BitSet }
-import ./relation { Relation }
+import ./buckets { are_buckets, positions_by_label }
+import ./relation { Relation, lists_each_once }
 
 // Returns every item, given each one's group. Each place goes to the earliest item that has no
 // lesser one left to place.
 pub fn stable_order(relation: Relation, group_of: [Size]) -> List<Size> {
-  var members = List.filled(relation.size(), List<Size>())
-  for item, group in group_of { members[group].push(item) }
+  proved require are_groups(relation, group_of)
+  claim result.size == group_of.size and lists_each_once(result, group_of.size)
+  claim every place, item in result { is_first_free(relation, group_of, result[..place], item) }
+  claim puts_lesser_first(relation, group_of, result)
 
-  // For each group, how many of the groups below it still have items to place.
-  var blockers = relation.below.map(lesser => lesser.count())
-  var unplaced = members.map(items => items.size), ready = BitSet.new(), order = List<Size>()
+  members = positions_by_label(group_of, relation.size())
+  var blockers = count_blockers(relation, group_of), ready = BitSet.new(), order = List<Size>()
   for item, group in group_of {
+    invariant every other: Int {
+      ready.has(other) == (0 <= other < item and blockers[group_of[other]] == 0)
+    }
+
     if blockers[group] == 0 { ready.add(item) }
   }
 
+  proof zero_means_free(relation, group_of, order, blockers)
   while ready.first_from(0) is some(item) {
+    invariant counts_blockers(relation, group_of, order, blockers)
+    invariant every other: Int {
+      ready.has(other) == is_free(relation, group_of, order, other)
+    }
+
+    invariant is_valid_start(relation, group_of, order)
+    invariant puts_lesser_first(relation, group_of, order)
+    invariant every place, placed in order {
+      is_first_free(relation, group_of, order[..place], placed)
+    }
+
+    spec before = order
+    spec blockers_before = blockers
     ready.remove(item)
     order.push(item)
-    group = group_of[item]
-    unplaced[group] -= 1
-    if unplaced[group] > 0 { continue }
-
-    for higher in relation.above[group].list() {
-      blockers[higher] -= 1
-      if blockers[higher] == 0 {
-        for member in members[higher] { ready.add(member) }
-      }
+    release(relation.above[group_of[item]].list(), members, edit blockers, edit ready)
+    proof {
+      placing_unblocks(relation, group_of, before, item, blockers_before, blockers)
+      zero_means_free(relation, group_of, order, blockers)
     }
   }
 
+  proof nothing_is_left(relation, group_of, order)
+  proof has_full_size(order, group_of.size)
   order
+}
+
+// Returns how many items are less than each group.
+fn count_blockers(relation: Relation, group_of: [Size]) -> List<Int> {
+  proved require are_groups(relation, group_of)
+  claim counts_blockers(relation, group_of, [], result)
+
+  var blockers = List.filled(relation.size(), 0)
+  for item, group in group_of {
+    invariant blockers.size == relation.below.size
+    invariant every high in 0..blockers.size {
+      blockers[high] == blockers_among(relation, group_of, [], high, item)
+    }
+
+    spec before = blockers
+    higher = relation.above[group].list()
+    for done, next in higher {
+      invariant blockers.size == before.size
+      invariant every high in 0..blockers.size {
+        blockers[high] == before[high] + Int(higher[..done].has(high))
+      }
+
+      blockers[next] += 1
+    }
+  }
+
+  blockers
+}
+
+// Takes one blocker from each of these groups, and readies the members of those that have no more.
+fn release(groups: [Size], members: [List<Size>], edit blockers: List<Int>, edit ready: BitSet) {
+  proved require members.size == blockers.size, every group in groups { group < blockers.size }
+  proved require every at in 1..groups.size { groups[at - 1] < groups[at] }
+  claim is_released(groups, members, old blockers, blockers, old ready, ready)
+
+  for done, group in groups {
+    invariant is_released(groups[..done], members, old blockers, blockers, old ready, ready)
+
+    blockers[group] -= 1
+    if blockers[group] == 0 { add_each(edit ready, members[group]) }
+  }
+}
+
+fn add_each(edit set: BitSet, numbers: [Size]) {
+  claim every n: Int {
+    set.has(n) == ((old set).has(n) or any number in numbers { number == n })
+  }
+
+  for done, next in numbers {
+    invariant every n: Int {
+      set.has(n) == ((old set).has(n) or any at in 0..done { numbers[at] == n })
+    }
+
+    set.add(next)
+  }
+}
+
+pub spec fn are_groups(relation: Relation, group_of: [Size]) -> Bool {
+  every group in group_of { group < relation.below.size }
+}
+
+// The item hasn't been placed, and all that are less than it have.
+pub spec fn is_free(relation: Relation, group_of: [Size], placed: [Size], item: Int) -> Bool {
+  require are_groups(relation, group_of)
+
+  0 <= item < group_of.size and not placed.has(item) and every other in 0..group_of.size {
+    if relation.below[group_of[item]].has(group_of[other]) { placed.has(other) }
+  }
+}
+
+pub spec fn is_first_free(relation: Relation, group_of: [Size], placed: [Size], item: Int) -> Bool {
+  opaque
+
+  require are_groups(relation, group_of)
+
+  is_free(relation, group_of, placed, item)
+    and every earlier in 0..item { not is_free(relation, group_of, placed, earlier) }
+}
+
+// No item comes before one that's less than it.
+pub spec fn puts_lesser_first(relation: Relation, group_of: [Size], order: [Size]) -> Bool {
+  require are_groups(relation, group_of), every item in order { item < group_of.size }
+
+  every later in 0..order.size {
+    every earlier in 0..later {
+      not relation.below[group_of[order[earlier]]].has(group_of[order[later]])
+    }
+  }
 }

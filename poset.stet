@@ -14,7 +14,8 @@ import ./comparison { is_consistent }
 import ./discovery { Groups }
 import ./layers { layer_numbers }
 import ./neighbors { are_neighbors, groups_just_above, groups_just_below }
-import ./order { stable_order }
+import ./order { is_first_free, puts_lesser_first, stable_order }
+import ./relation { lists_each_once }
 
 pub type Comparison = comparison.Comparison
 pub type Inconsistent = discovery.Inconsistent
@@ -27,6 +28,11 @@ pub type Poset {
   pub readonly order: List<Size>,
   groups: Groups,
 }
+  claim @order.size == @groups.group_of.size and lists_each_once(@order, @groups.group_of.size)
+  claim puts_lesser_first(@groups.relation, @groups.group_of, @order)
+  claim every place, item in @order {
+    is_first_free(@groups.relation, @groups.group_of, @order[..place], item)
+  }
 
 // The fewest chains that hold every item, and a largest set of mutually incomparable items. They're
 // the same size, which shows that both are best, since no chain can hold two items of the set.
@@ -49,6 +55,16 @@ pub fn sort<T, E>(items: [T], compare: fn(T, T) -> Comparison fails E) -> Poset
     succeeds and every a in 0..items.size {
       every b in 0..items.size {
         a == b or (compare(items[a], items[b]) returns answer and result.compare(a, b) == answer)
+      }
+    }
+  }
+
+  // And then no item comes before one that it would call less.
+  claim if is_consistent(items, compare) {
+    succeeds and every later in 0..items.size {
+      every earlier in 0..later {
+        compare(items[result.order[later]], items[result.order[earlier]]) returns answer
+          and answer != :less
       }
     }
   }

@@ -131,3 +131,13 @@ pub spec fn Relation.extends(self, before: Relation, lesser: BitSet, greater: Bi
         and @below[other].has(added) == greater.has(other)
     }
 }
+
+// Where a group is in `ascending`, which lets a proof go through the groups from the lowest up.
+pub spec fn Relation.rank(self, group: Int) -> Int {
+  opaque
+
+  require 0 <= group < @below.size
+  claim 0 <= result < @ascending.size and @ascending[result] == group
+
+  @ascending.find_where(other => other == group) else -1
+}
