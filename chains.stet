@@ -6,6 +6,8 @@
 // survey that finds no way to add a link shows which groups to pick (Dilworth's and König's
 // theorems).
 
+part proofs/chains
+
 import bitset { BitSet }
 import ./relation { Relation }
 
@@ -29,22 +31,34 @@ type Survey {
 }
 
 pub fn fewest_chains(relation: Relation) -> GroupChains {
+  claim result.is_best_for(relation)
+
   var links = greedy_links(relation)
   loop {
+    invariant links.fit(relation)
+
     Survey { steps, reached } = survey(relation, links)
     if not reached.has_any(links.bottoms) { return number_chains(relation, links, reached) }
 
     // The searches of a round share what they've tried, so a round visits each group only once.
     var tried = BitSet.new()
-    for top in links.tops() { links.link_up(relation, top, steps, edit tried) }
+    for top in links.tops() {
+      invariant links.fit(relation)
+
+      links.link_up(relation, top, steps, edit tried)
+    }
   }
 }
 
 fn survey(relation: Relation, links: Links) -> Survey {
+  proved require links.fit(relation)
+  claim is_surveyed(relation, links, result.reached, [])
+
   var steps = List<BitSet>(), reached = BitSet.new(), movers = links.tops()
   while not movers.is_empty() {
-    var step = BitSet.new()
-    for low in movers { step.add_all(relation.above[low]) }
+    invariant is_surveyed(relation, links, reached, movers)
+
+    var step = all_above(relation, movers)
     step.remove_all(reached)
     reached.add_all(step)
     movers = step.list().filter_map(high => links.down[high])
@@ -54,10 +68,35 @@ fn survey(relation: Relation, links: Links) -> Survey {
   Survey { steps, reached }
 }
 
+fn all_above(relation: Relation, groups: [Size]) -> BitSet {
+  proved require every group in groups { group < relation.above.size }
+  claim every high: Int {
+    result.has(high) == any group in groups { relation.above[group].has(high) }
+  }
+
+  var higher = BitSet.new()
+  for done, low in groups {
+    invariant every high: Int {
+      higher.has(high) == any at in 0..done { relation.above[groups[at]].has(high) }
+    }
+
+    higher.add_all(relation.above[low])
+  }
+
+  higher
+}
+
 // Puts each group on the most recent top that's below it. That leaves few links to search for.
 fn greedy_links(relation: Relation) -> Links {
+  claim result.fit(relation)
+
   var links = Links.new(relation.size()), tops = List<Size>()
-  for group in relation.ascending {
+  for done, group in relation.ascending {
+    invariant links.fit(relation)
+    invariant every at in done..relation.ascending.size {
+      links.down[relation.ascending[at]] is none
+    }
+
     if tops.find_last_where(top => relation.is_less(top, group)) is some(at) {
       _ = links.link(tops.remove(at), group)
     }
@@ -88,8 +127,18 @@ fn Links.link(edit self, low: Size, bottom: Size) -> Size? {
 }
 
 fn Links.tops(self) -> List<Size> {
+  claim every top in result { top < @up.size }
+  claim every group in 0..@up.size {
+    if @up[group] is none { result.has(group) }
+  }
+
   var tops = List<Size>()
   for group, next in @up {
+    invariant every top in tops { top < @up.size }
+    invariant every earlier in 0..group {
+      if @up[earlier] is none { tops.has(earlier) }
+    }
+
     if next is none { tops.push(group) }
   }
 
@@ -98,15 +147,21 @@ fn Links.tops(self) -> List<Size> {
 
 // Tries to link a chain's top to something greater, by following the survey's steps to a bottom.
 fn Links.link_up(edit self, relation: Relation, top: Size, steps: [BitSet], edit tried: BitSet) {
+  proved require @fit(relation), top < @up.size
+  claim @fit(relation)
+
   var path: List<Size> = [top]
   while path.last() is some(low) {
+    invariant @can_shift(relation, path)
+    invariant every at in 1..path.size { @up[path[at]] is some(taken) and tried.has(taken) }
+
     high = @next_to_try(copy relation.above[low], steps[path.size - 1], tried) else {
       _ = path.pop()
       continue
     }
 
     tried.add(high)
-    rival = @down[high] else return @shift_links(path, high)
+    rival = @down[high] else return @shift_links(path, high, proof_only(relation))
     path.push(rival)
   }
 }
@@ -114,6 +169,8 @@ fn Links.link_up(edit self, relation: Relation, top: Size, steps: [BitSet], edit
 // Returns a candidate that's in the step and hasn't been tried. A bottom is best, as it ends the
 // search.
 fn Links.next_to_try(self, take candidates: BitSet, step: BitSet, tried: BitSet) -> Size? {
+  claim if result is some(high) { (old candidates).has(high) and not tried.has(high) }
+
   candidates.retain_all(step)
   candidates.remove_all(tried)
   if candidates.has_any(@bottoms) { candidates.retain_all(@bottoms) }
@@ -121,24 +178,67 @@ fn Links.next_to_try(self, take candidates: BitSet, step: BitSet, tried: BitSet)
 }
 
 // Links the last group of a path to a bottom, and each of the others to what the next one released.
-fn Links.shift_links(edit self, path: [Size], bottom: Size) {
+fn Links.shift_links(edit self, path: [Size], bottom: Size, relation: ProofOnly<Relation>) {
+  proved require @fit(relation),
+    @can_shift(relation, path),
+    bottom < @down.size,
+    @down[bottom] is none
+  proved require path.last() is some(last) and relation.below[bottom].has(last)
+  claim @fit(relation)
+
   var high = bottom
-  for low in reverse path { high = @link(low, high) else return }
+  for at, low in reverse path {
+    invariant @fit(relation) and high < @down.size and @down[high] is none
+    invariant at == 0 or relation.below[high].has(path[at - 1])
+    invariant every earlier in 1..at { @up[path[earlier]] == (old @up)[path[earlier]] }
+
+    high = @link(low, high) else return
+  }
 }
 
 // Follows the links, and picks each chain's highest group that the last survey didn't reach. The
 // survey went on from that group, so it reached all that's greater, and no other pick is.
 fn number_chains(relation: Relation, links: Links, reached: BitSet) -> GroupChains {
+  proved require links.fit(relation), is_surveyed(relation, links, reached, [])
+  proved require every group: Int { not (reached.has(group) and links.bottoms.has(group)) }
+  claim result.is_best_for(relation)
+
   var chain_of: List<Size> = List.filled(relation.size(), 0), picks = List<Size>()
-  for group in relation.ascending {
+  spec var tops = List<Size>()
+  for done, group in relation.ascending {
+    invariant chain_of.size == relation.below.size and tops.size == picks.size
+    invariant are_tops(relation, links, chain_of, tops, done)
+    invariant are_picks(relation, links, reached, chain_of, tops, picks, done)
+
+    prove relation.rank(group) == done
     if links.down[group] is some(lower) {
+      prove relation.rank(lower) < done and lower == tops[chain_of[lower]]
+      spec tops[chain_of[lower]] = group
       chain_of[group] = chain_of[lower]
       if not reached.has(group) { picks[chain_of[group]] = group }
     } else {
       chain_of[group] = picks.size
       picks.push(group)
+      spec tops = tops + [group]
     }
   }
 
   GroupChains { chain_of, picks }
+}
+
+// The groups of a chain are all comparable, and each chain has one pick, and no picks are.
+pub spec fn GroupChains.is_best_for(self, relation: Relation) -> Bool {
+  @chain_of.size == relation.below.size
+    and (every chain in @chain_of { chain < @picks.size })
+    and (every chain, pick in @picks { pick < @chain_of.size and @chain_of[pick] == chain })
+    and (every a in @picks {
+      every b in @picks { not relation.below[a].has(b) }
+    })
+    and every a in 0..@chain_of.size {
+      every b in 0..@chain_of.size {
+        if a != b and @chain_of[a] == @chain_of[b] {
+          relation.below[a].has(b) or relation.below[b].has(a)
+        }
+      }
+    }
 }
