@@ -8,8 +8,8 @@ pub module
 part proofs/poset
 
 import bitset { BitSet }
-import ./buckets { is_partition, positions_by_label }
-import ./chains { fewest_chains }
+import ./buckets { are_buckets, is_partition, positions_by_label }
+import ./chains { GroupChains, fewest_chains }
 import ./comparison { is_consistent }
 import ./discovery { Groups }
 import ./layers { layer_numbers }
@@ -81,6 +81,8 @@ pub fn Poset.size(self) -> Size { @groups.group_of.size }
 pub fn Poset.compare(self, a: Size, b: Size) -> Comparison {
   require a < @size(), b < @size()
   claim (result == :less) == @is_less(a, b) and (result == :greater) == @is_less(b, a)
+  claim (result is :less | :equal) == @is_at_most(a, b)
+  claim (result == :incomparable) == (not @is_at_most(a, b) and not @is_at_most(b, a))
 
   @groups.relation.compare(@groups.group_of[a], @groups.group_of[b])
 }
@@ -145,9 +147,14 @@ pub fn Poset.just_below(self, item: Size) -> List<Size> {
 
 // Splits the items into the fewest chains, and finds a largest set of mutually incomparable items.
 pub fn Poset.cover(self) -> Cover {
+  claim @are_chains(result.chains) and @are_incomparable(result.incomparable)
+  claim result.chains.size == result.incomparable.size
+
   found = fewest_chains(@groups.relation)
-  var chains = List.filled(found.picks.size, List<Size>())
-  for item in @order { chains[found.chain_of[@groups.group_of[item]]].push(item) }
+  labels = @order.map(item => found.chain_of[@groups.group_of[item]])
+  places = positions_by_label(labels, found.picks.size)
+  chains = places.map(chain => chain.map(place => @order[place]))
+  proof chains_follow_order(self, found, labels, places, chains)
 
   Cover { chains, incomparable: found.picks.map(group => @groups.leaders[group]) }
 }
@@ -178,6 +185,28 @@ pub spec fn Poset.is_less(self, a: Int, b: Int) -> Bool {
   0 <= a < @size()
     and 0 <= b < @size()
     and @groups.relation.below[@groups.group_of[b]].has(@groups.group_of[a])
+}
+
+// The same as `compare(a, b) is :less | :equal`.
+pub spec fn Poset.is_at_most(self, a: Int, b: Int) -> Bool {
+  0 <= a < @size()
+    and 0 <= b < @size()
+    and (@groups.group_of[a] == @groups.group_of[b] or @is_less(a, b))
+}
+
+// The lists hold every item exactly once, and each of them ascends.
+pub spec fn Poset.are_chains(self, lists: [List<Size>]) -> Bool {
+  is_partition(lists, @size()) and every list in lists {
+    every j in 0..list.size {
+      every i in 0..j { @is_at_most(list[i], list[j]) }
+    }
+  }
+}
+
+pub spec fn Poset.are_incomparable(self, items: [Size]) -> Bool {
+  (every item in items { item < @size() }) and every i, a in items {
+    every j, b in items { i == j or not @is_at_most(a, b) }
+  }
 }
 
 pub spec fn Poset.is_next(self, low: Int, high: Int) -> Bool {

@@ -1,7 +1,7 @@
 // This file is only here for its proofs, and the package's users can't import it.
 
 import ./comparison { Comparison }
-import ./poset { Poset }
+import ./poset { Cover, Poset }
 
 pub data NoAnswer {}
 
@@ -9,4 +9,36 @@ pub data NoAnswer {}
 // on just its two items can be written as a table, so this one stands for them all.
 pub fn sort_by_table(items: [Size], answers: Map<(Size, Size), Comparison>) -> Poset {
   poset.sort(items, (a, b) => answers.get((a, b)) else fail NoAnswer {})
+}
+
+// No other chains that hold everything are fewer, and no other incomparable set is larger.
+pub fn best_cover(found: Poset, chains: [List<Size>], incomparable: [Size]) -> Cover {
+  claim if found.are_chains(chains) { result.chains.size <= chains.size }
+  claim if found.are_incomparable(incomparable) { result.incomparable.size >= incomparable.size }
+
+  cover = found.cover()
+  proof {
+    if found.are_chains(chains) { one_for_each_chain(found, chains, cover.incomparable) }
+    if found.are_incomparable(incomparable) {
+      one_for_each_chain(found, cover.chains, incomparable)
+    }
+  }
+
+  cover
+}
+
+// No chain can hold two incomparable items.
+proof fn one_for_each_chain(found: Poset, chains: [List<Size>], incomparable: [Size]) {
+  require found.are_chains(chains), found.are_incomparable(incomparable)
+  claim incomparable.size <= chains.size
+
+  prove every item in incomparable {
+    0 <= chain_with(chains, item) < chains.size and chains[chain_with(chains, item)].has(item)
+  }
+
+  pigeonhole_in_range(incomparable, item => chain_with(chains, item), 0, chains.size)
+}
+
+spec fn chain_with(chains: [List<Size>], item: Size) -> Int {
+  chains.find_where(chain => chain.has(item)) else -1
 }

@@ -26,3 +26,35 @@ proof fn pair_follows_groups(found: Poset, low: Size, high: Size) {
       and found.is_less(leader, high) == groups.relation.below[groups.group_of[high]].has(group)
   }
 }
+
+// A chain's items are all comparable, and they're taken from the order, so the chain ascends.
+proof fn chains_follow_order(
+  found: Poset,
+  group_chains: GroupChains,
+  labels: [Size],
+  places: [List<Size>],
+  chains: [List<Size>],
+) {
+  require group_chains.is_best_for(found.groups.relation)
+  require labels.size == found.order.size, are_buckets(places, labels, labels.size)
+  require every place, item in found.order {
+    labels[place] == group_chains.chain_of[found.groups.group_of[item]]
+  }
+
+  require chains.size == places.size
+  require every number, chain in chains {
+    chain.size == places[number].size
+      and every at in 0..chain.size { chain[at] == found.order[places[number][at]] }
+  }
+
+  claim found.are_chains(chains)
+
+  prove every place, item in found.order { chains[labels[place]].has(item) }
+  prove every number, chain in chains {
+    every item in chain {
+      item < found.size() and group_chains.chain_of[found.groups.group_of[item]] == number
+    }
+  }
+
+  prove is_partition(chains, found.size())
+}
