@@ -10,6 +10,9 @@ pub table Comparison.of(is_at_most: Bool, is_at_least: Bool) -> Comparison {
   false | false => :incomparable
 }
 
+expect Comparison.of(1 <= 2, 1 >= 2) == :less and Comparison.of(2 <= 1, 2 >= 1) == :greater
+expect Comparison.of(true, true) == :equal and Comparison.of(false, false) == :incomparable
+
 // The comparison answers for any two items, and its answers describe one order: swapping the items
 // swaps less with greater, and "at most" carries over from one item to the next. What it says of an
 // item and itself doesn't matter, since that's never asked.
