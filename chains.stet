@@ -155,6 +155,7 @@ fn Links.link_up(edit self, relation: Relation, top: Size, steps: [BitSet], edit
     invariant @can_shift(relation, path)
     invariant every at in 1..path.size { @up[path[at]] is some(taken) and tried.has(taken) }
 
+    // The survey has a step after each one that holds a rival, so the path can't outrun the steps.
     high = @next_to_try(copy relation.above[low], steps[path.size - 1], tried) else {
       _ = path.pop()
       continue

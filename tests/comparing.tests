@@ -2,7 +2,7 @@
 
 import poset { Comparison, Inconsistent }
 import random
-import ./samples { SmallSet, by_inclusion, every_order, many_sets, positions }
+import ./samples { SmallSet, by_inclusion, every_order, many_sets, positions, sparse_order }
 
 data Question { first: Size, second: Size, answer: Comparison }
 
@@ -114,6 +114,26 @@ test "any answers give a result that agrees with them, or Inconsistent" (
 
   for Question { first, second, answer } in questions {
     expect found.compare(first, second) == answer
+  }
+}
+
+test "a comparison that's sometimes wrong causes no panic or hang, and loses no item" (seed: u64) {
+  var rng = random.new(seed)
+  sets = sparse_order(seed)
+  found = poset.sort(sets, (a, b) => {
+    if rng.below(300) == 0 { Comparison.all[rng.below(4)] } else { by_inclusion(a, b) }
+  }) catch Inconsistent { .. } {
+    return
+  }
+
+  everything = positions(sets.size)
+  cover = found.cover()
+  expect found.order.sorted() == everything
+  expect found.layers().flat_map(layer => layer).sorted() == everything
+  expect cover.chains.flat_map(chain => chain).sorted() == everything
+  expect cover.chains.size == cover.incomparable.size
+  for item in everything {
+    expect found.just_above(item).all(high => found.just_below(high).has(item))
   }
 }
 

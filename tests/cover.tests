@@ -1,5 +1,6 @@
-import poset { Cover }
-import ./samples { SmallSet, by_inclusion, every_order, many_sets, positions, sorted }
+import poset { Comparison, Cover }
+import random
+import ./samples { SmallSet, by_inclusion, every_order, many_sets, positions, sorted, sparse_order }
 
 expect sorted([]).cover() == Cover { chains: [], incomparable: [] }
 
@@ -46,3 +47,18 @@ test "the same holds of every order of four items" {
 }
 
 test "the same holds of longer lists" { check_cover(many_sets(u64(each(0..10)))) }
+
+test "the same holds of sparse orders" (seed: u64) { check_cover(sparse_order(seed)) }
+
+test "a zigzag pairs off, though that means moving links all along it" {
+  var numbers = positions(400), rng = random.new(u64(each(0..5)))
+  rng.shuffle(edit numbers)
+
+  // Each odd number is above the two even ones beside it.
+  found = poset.sort(numbers, (a, b) => {
+    if (a - b).abs() == 1 { Comparison.of(a % 2 == 0, a % 2 == 1) } else { :incomparable }
+  })
+
+  chains = found.cover().chains.map(chain => chain.map(item => Int(numbers[item])))
+  expect chains.sorted() == List.filled_by(200, pair => [2 * pair, 2 * pair + 1].list())
+}

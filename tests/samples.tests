@@ -38,3 +38,17 @@ pub fn many_sets(seed: u64) -> List<Int> {
   var rng = random.new(seed)
   List.filled_by(150, _ => rng.below(512))
 }
+
+// A random order of 60 items, in which each is directly above a few others. Such orders are wide,
+// and their chains take many rounds to find.
+pub fn sparse_order(seed: u64) -> List<Int> {
+  var rng = random.new(seed), sets = List<Int>()
+  for item in 0..60 {
+    var set = 1 << item
+    for _ in 0..rng.below(min(item + 1, 4)) { set |= sets[rng.below(item)] }
+    sets.push(set)
+  }
+
+  rng.shuffle(edit sets)
+  sets
+}
