@@ -1,7 +1,7 @@
 // Gathers positions by a number that each one has, such as its group, its layer or its chain.
 
 // Returns a list for each label from 0 up to `count`, of the positions that have that label.
-pub fn positions_by_label(labels: [Size], count: Size) -> List<List<Size>> {
+internal fn positions_by_label(labels: [Size], count: Size) -> List<List<Size>> {
   proved require every label in labels { label < count }
   claim result.size == count and are_buckets(result, labels, labels.size)
 

@@ -6,7 +6,7 @@
 import bitset { BitSet }
 import ./relation { Relation }
 
-pub fn groups_just_above(relation: Relation, group: Size) -> BitSet {
+internal fn groups_just_above(relation: Relation, group: Size) -> BitSet {
   proved require group < relation.above.size
   claim every high in 0..relation.below.size {
     result.has(high) == are_neighbors(relation, group, high)
@@ -22,7 +22,7 @@ pub fn groups_just_above(relation: Relation, group: Size) -> BitSet {
   nearest
 }
 
-pub fn groups_just_below(relation: Relation, group: Size) -> BitSet {
+internal fn groups_just_below(relation: Relation, group: Size) -> BitSet {
   proved require group < relation.below.size
   claim every low in 0..relation.below.size {
     result.has(low) == are_neighbors(relation, low, group)

@@ -8,7 +8,7 @@ import ./relation { Relation, lists_each_once }
 
 // Returns every item, given each one's group. Each place goes to the earliest item that has no
 // lesser one left to place.
-pub fn stable_order(relation: Relation, group_of: [Size]) -> List<Size> {
+internal fn stable_order(relation: Relation, group_of: [Size]) -> List<Size> {
   proved require are_groups(relation, group_of)
   claim result.size == group_of.size and lists_each_once(result, group_of.size)
   claim every place, item in result { is_first_free(relation, group_of, result[..place], item) }

@@ -46,7 +46,7 @@ pub fn Placement.allows(self, group: Size, answer: Comparison) -> Bool {
 }
 
 // Records that the item is less than a group.
-pub fn Placement.put_below(edit self, relation: Relation, group: Size) {
+internal fn Placement.put_below(edit self, relation: Relation, group: Size) {
   proved require @fits(relation), @is_open(group), @allows(group, :less)
   claim @fits(relation)
   claim @is_step_from(old self, relation, group, :less)
@@ -57,7 +57,7 @@ pub fn Placement.put_below(edit self, relation: Relation, group: Size) {
 }
 
 // Records that the item is greater than a group.
-pub fn Placement.put_above(edit self, relation: Relation, group: Size) {
+internal fn Placement.put_above(edit self, relation: Relation, group: Size) {
   proved require @fits(relation), @is_open(group), @allows(group, :greater)
   claim @fits(relation)
   claim @is_step_from(old self, relation, group, :greater)
@@ -69,7 +69,7 @@ pub fn Placement.put_above(edit self, relation: Relation, group: Size) {
 
 // Records that the item is incomparable with a group. It can't then be above anything that's above
 // the group, or below anything that's below it.
-pub fn Placement.put_beside(edit self, relation: Relation, group: Size) {
+internal fn Placement.put_beside(edit self, relation: Relation, group: Size) {
   proved require @fits(relation), @is_open(group)
   claim @fits(relation)
   claim @is_step_from(old self, relation, group, :incomparable)

@@ -28,7 +28,7 @@ pub fn Relation.compare(self, a: Size, b: Size) -> Comparison {
 }
 
 // Adds a group, given all the groups that are less than it and all that are greater.
-pub fn Relation.add(edit self, take lesser: BitSet, take greater: BitSet) {
+internal fn Relation.add(edit self, take lesser: BitSet, take greater: BitSet) {
   proved require is_closed(lesser, @below), is_closed(greater, @above)
   proved require @is_all_less(lesser, greater)
   claim @extends(old self, old lesser, old greater)
