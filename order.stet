@@ -112,12 +112,17 @@ pub spec fn are_groups(relation: Relation, group_of: [Size]) -> Bool {
   every group in group_of { group < relation.below.size }
 }
 
+// Unlike `has`, this takes any number that a proof can make, as an importer's proofs need it to.
+pub spec fn is_among(items: [Size], item: Int) -> Bool {
+  any other in items { other == item }
+}
+
 // The item hasn't been placed, and all that are less than it have.
 pub spec fn is_free(relation: Relation, group_of: [Size], placed: [Size], item: Int) -> Bool {
   require are_groups(relation, group_of)
 
-  0 <= item < group_of.size and not placed.has(item) and every other in 0..group_of.size {
-    if relation.below[group_of[item]].has(group_of[other]) { placed.has(other) }
+  0 <= item < group_of.size and not is_among(placed, item) and every other in 0..group_of.size {
+    if relation.below[group_of[item]].has(group_of[other]) { is_among(placed, other) }
   }
 }
 

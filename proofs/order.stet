@@ -11,11 +11,11 @@ spec fn blockers_among(
   require 0 <= group < relation.below.size, 0 <= end <= group_of.size
   claim result >= 0
   claim (result == 0) == every item in 0..end {
-    placed.has(item) or not relation.below[group].has(group_of[item])
+    is_among(placed, item) or not relation.below[group].has(group_of[item])
   }
 
   if end == 0 { return 0 }
-  is_blocker = relation.below[group].has(group_of[end - 1]) and not placed.has(end - 1)
+  is_blocker = relation.below[group].has(group_of[end - 1]) and not is_among(placed, end - 1)
   blockers_among(relation, group_of, placed, group, end - 1) + Int(is_blocker)
 }
 
@@ -36,7 +36,7 @@ spec fn is_valid_start(relation: Relation, group_of: [Size], placed: [Size]) -> 
 
   placed.all_distinct(item => item) and every item in placed {
     item < group_of.size and every other in 0..group_of.size {
-      if relation.below[group_of[item]].has(group_of[other]) { placed.has(other) }
+      if relation.below[group_of[item]].has(group_of[other]) { is_among(placed, other) }
     }
   }
 }
@@ -68,7 +68,7 @@ proof fn zero_means_free(relation: Relation, group_of: [Size], placed: [Size], b
   require are_groups(relation, group_of), counts_blockers(relation, group_of, placed, blockers)
   claim every item in 0..group_of.size {
     is_free(relation, group_of, placed, item)
-      == (not placed.has(item) and blockers[group_of[item]] == 0)
+      == (not is_among(placed, item) and blockers[group_of[item]] == 0)
   }
 }
 
@@ -80,7 +80,7 @@ proof fn one_fewer(
   group: Size,
   end: Size,
 ) {
-  require group < relation.below.size, end <= group_of.size, not placed.has(item)
+  require group < relation.below.size, end <= group_of.size, not is_among(placed, item)
   claim blockers_among(relation, group_of, placed + [item], group, end)
     == blockers_among(relation, group_of, placed, group, end)
       - Int(item < end and relation.below[group].has(group_of[item]))
@@ -97,7 +97,7 @@ proof fn placing_unblocks(
   after: [Int],
 ) {
   require counts_blockers(relation, group_of, placed, before), after.size == before.size
-  require item < group_of.size, not placed.has(item)
+  require item < group_of.size, not is_among(placed, item)
   require every group in 0..after.size {
     after[group] == before[group] - Int(relation.below[group].has(group_of[item]))
   }
@@ -115,22 +115,22 @@ proof fn placing_unblocks(
 proof fn nothing_is_left(relation: Relation, group_of: [Size], placed: [Size]) {
   require are_groups(relation, group_of)
   require every item in 0..group_of.size { not is_free(relation, group_of, placed, item) }
-  claim every item in 0..group_of.size { placed.has(item) }
+  claim every item in 0..group_of.size { is_among(placed, item) }
 
-  prove every item in 0..group_of.size { placed.has(item) } by {
+  prove every item in 0..group_of.size { is_among(placed, item) } by {
     is_placed(relation, group_of, placed, item)
   }
 }
 
-proof fn is_placed(relation: Relation, group_of: [Size], placed: [Size], item: Size) {
-  require are_groups(relation, group_of), item < group_of.size
+proof fn is_placed(relation: Relation, group_of: [Size], placed: [Size], item: Int) {
+  require are_groups(relation, group_of), 0 <= item < group_of.size
   require every other in 0..group_of.size { not is_free(relation, group_of, placed, other) }
   decreases relation.rank(group_of[item])
-  claim placed.has(item)
+  claim is_among(placed, item)
 
   prove not is_free(relation, group_of, placed, item)
   prove every other in 0..group_of.size {
-    if relation.below[group_of[item]].has(group_of[other]) { placed.has(other) }
+    if relation.below[group_of[item]].has(group_of[other]) { is_among(placed, other) }
   } by {
     is_placed(relation, group_of, placed, other)
   }
