@@ -6,11 +6,7 @@ internal fn positions_by_label(labels: [Size], count: Size) -> List<List<Size>> 
   claim result.size == count and are_buckets(result, labels, labels.size)
 
   var buckets = List.filled(count, List<Size>())
-  for position, label in labels {
-    invariant buckets.size == count and are_buckets(buckets, labels, position)
-
-    buckets[label].push(position)
-  }
+  for position, label in labels { buckets[label].push(position) }
 
   buckets
 }

@@ -42,11 +42,7 @@ pub fn fewest_chains(relation: Relation) -> GroupChains {
 
     // The searches of a round share what they've tried, so a round visits each group only once.
     var tried = BitSet.new()
-    for top in links.tops() {
-      invariant links.fit(relation)
-
-      links.link_up(relation, top, steps, edit tried)
-    }
+    for top in links.tops() { links.link_up(relation, top, steps, edit tried) }
   }
 }
 
@@ -75,13 +71,7 @@ fn all_above(relation: Relation, groups: [Size]) -> BitSet {
   }
 
   var higher = BitSet.new()
-  for done, low in groups {
-    invariant every high: Int {
-      higher.has(high) == any at in 0..done { relation.above[groups[at]].has(high) }
-    }
-
-    higher.add_all(relation.above[low])
-  }
+  for low in groups { higher.add_all(relation.above[low]) }
 
   higher
 }
@@ -92,7 +82,6 @@ fn greedy_links(relation: Relation) -> Links {
 
   var links = Links.new(relation.size()), tops = List<Size>()
   for done, group in relation.ascending {
-    invariant links.fit(relation)
     invariant every at in done..relation.ascending.size {
       links.down[relation.ascending[at]] is none
     }
@@ -134,11 +123,6 @@ fn Links.tops(self) -> List<Size> {
 
   var tops = List<Size>()
   for group, next in @up {
-    invariant every top in tops { top < @up.size }
-    invariant every earlier in 0..group {
-      if @up[earlier] is none { tops.has(earlier) }
-    }
-
     if next is none { tops.push(group) }
   }
 
@@ -152,6 +136,7 @@ fn Links.link_up(edit self, relation: Relation, top: Size, steps: [BitSet], edit
 
   var path: List<Size> = [top]
   while path.last() is some(low) {
+    // Each group of the path could take over the next one's link.
     invariant @can_shift(relation, path)
     invariant every at in 1..path.size { @up[path[at]] is some(taken) and tried.has(taken) }
 
@@ -207,13 +192,10 @@ fn number_chains(relation: Relation, links: Links, reached: BitSet) -> GroupChai
   var chain_of: List<Size> = List.filled(relation.size(), 0), picks = List<Size>()
   spec var tops = List<Size>()
   for done, group in relation.ascending {
-    invariant chain_of.size == relation.below.size and tops.size == picks.size
     invariant are_tops(relation, links, chain_of, tops, done)
     invariant are_picks(relation, links, reached, chain_of, tops, picks, done)
 
-    prove relation.rank(group) == done
     if links.down[group] is some(lower) {
-      prove relation.rank(lower) < done and lower == tops[chain_of[lower]]
       spec tops[chain_of[lower]] = group
       chain_of[group] = chain_of[lower]
       if not reached.has(group) { picks[chain_of[group]] = group }

@@ -31,6 +31,7 @@ pub type Groups {
   claim every group, leader in @leaders { leader < @group_of.size and @group_of[leader] == group }
   claim every group in 0..@leaders.size { is_in_a_run(@runs, group) }
 
+// Groups the items, and finds the order among the groups.
 pub fn discover<T, E>(items: [T], compare: fn(T, T) -> Comparison fails E) -> Groups {
   claim if succeeds { result.group_of.size == items.size }
   claim if is_consistent(items, compare) { succeeds and result.follows(items, compare) }
@@ -44,6 +45,8 @@ pub fn discover<T, E>(items: [T], compare: fn(T, T) -> Comparison fails E) -> Gr
   for item in 0..items.size {
     invariant groups.group_of.size == item
     invariant ask never failed and every ask(_, later) returned _ { later < item }
+
+    // The items so far are fully worked out before the next one is looked at.
     invariant if is_consistent(items, compare) { groups.follows(items, compare) }
 
     groups.add_item(items, compare)

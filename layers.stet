@@ -9,7 +9,6 @@ pub fn layer_numbers(relation: Relation) -> List<Size> {
 
   var layer_of: List<Size> = List.filled(relation.size(), 0)
   for done, group in relation.ascending {
-    invariant layer_of.size == relation.below.size
     invariant every at in 0..done { is_layer_of(relation, layer_of, relation.ascending[at]) }
 
     layer_of[group] = layer_over(relation.below[group].list(), layer_of)

@@ -24,18 +24,14 @@ internal fn stable_order(relation: Relation, group_of: [Size]) -> List<Size> {
     if blockers[group] == 0 { ready.add(item) }
   }
 
-  proof zero_means_free(relation, group_of, order, blockers)
   while ready.first_from(0) is some(item) {
+    // A group's blockers are the lesser items that are still to be placed.
     invariant counts_blockers(relation, group_of, order, blockers)
     invariant every other: Int {
       ready.has(other) == is_free(relation, group_of, order, other)
     }
 
     invariant is_valid_start(relation, group_of, order)
-    invariant puts_lesser_first(relation, group_of, order)
-    invariant every place, placed in order {
-      is_first_free(relation, group_of, order[..place], placed)
-    }
 
     spec before = order
     spec blockers_before = blockers
@@ -59,16 +55,10 @@ fn count_blockers(relation: Relation, group_of: [Size]) -> List<Int> {
   claim counts_blockers(relation, group_of, [], result)
 
   var blockers = List.filled(relation.size(), 0)
-  for item, group in group_of {
-    invariant blockers.size == relation.below.size
-    invariant every high in 0..blockers.size {
-      blockers[high] == blockers_among(relation, group_of, [], high, item)
-    }
-
+  for group in group_of {
     spec before = blockers
     higher = relation.above[group].list()
     for done, next in higher {
-      invariant blockers.size == before.size
       invariant every high in 0..blockers.size {
         blockers[high] == before[high] + Int(higher[..done].has(high))
       }
@@ -86,9 +76,7 @@ fn release(groups: [Size], members: [List<Size>], edit blockers: List<Int>, edit
   proved require every at in 1..groups.size { groups[at - 1] < groups[at] }
   claim is_released(groups, members, old blockers, blockers, old ready, ready)
 
-  for done, group in groups {
-    invariant is_released(groups[..done], members, old blockers, blockers, old ready, ready)
-
+  for group in groups {
     blockers[group] -= 1
     if blockers[group] == 0 { add_each(edit ready, members[group]) }
   }
@@ -99,13 +87,7 @@ fn add_each(edit set: BitSet, numbers: [Size]) {
     set.has(n) == ((old set).has(n) or any number in numbers { number == n })
   }
 
-  for done, next in numbers {
-    invariant every n: Int {
-      set.has(n) == ((old set).has(n) or any at in 0..done { numbers[at] == n })
-    }
-
-    set.add(next)
-  }
+  for next in numbers { set.add(next) }
 }
 
 pub spec fn are_groups(relation: Relation, group_of: [Size]) -> Bool {

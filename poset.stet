@@ -166,11 +166,6 @@ fn Poset.items_in(self, chosen: BitSet) -> List<Size> {
   var items = List<Size>()
   for item, group in @groups.group_of {
     invariant every found in items { found < item }
-    invariant every earlier in 0..item {
-      items.has(earlier) == chosen.has(@groups.group_of[earlier])
-    }
-
-    invariant @is_in_input_order(items)
 
     if chosen.has(group) { items.push(item) }
   }

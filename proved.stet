@@ -1,6 +1,6 @@
 // This file is only here for its proofs, and the package's users can't import it.
 
-import ./comparison { Comparison, is_at_most, is_consistent }
+import ./comparison { Comparison, is_consistent }
 import ./poset { Cover, Poset }
 
 pub data NoAnswer {}
@@ -32,10 +32,6 @@ proof fn one_for_each_chain(found: Poset, chains: [List<Size>], incomparable: [S
   require found.are_chains(chains), found.are_incomparable(incomparable)
   claim incomparable.size <= chains.size
 
-  prove every item in incomparable {
-    0 <= chain_with(chains, item) < chains.size and chains[chain_with(chains, item)].has(item)
-  }
-
   pigeonhole_in_range(incomparable, item => chain_with(chains, item), 0, chains.size)
 }
 
@@ -45,22 +41,9 @@ spec fn chain_with(chains: [List<Size>], item: Size) -> Int {
 
 // The claims about consistent comparisons aren't empty: inclusion of sets, held as bits, is one.
 pub fn sort_sets(sets: [u8]) -> Poset {
-  claim succeeds
+  claim is_consistent(sets, by_inclusion) and succeeds
 
-  proof inclusion_is_consistent(sets)
   poset.sort(sets, by_inclusion)
 }
 
 fn by_inclusion(a: u8, b: u8) -> Comparison { Comparison.of(a & b == a, a & b == b) }
-
-proof fn inclusion_is_consistent(sets: [u8]) {
-  claim is_consistent(sets, by_inclusion)
-
-  prove every a in 0..sets.size {
-    every b in 0..sets.size {
-      is_at_most(sets, by_inclusion, a, b) == (sets[a] & sets[b] == sets[a])
-    }
-  }
-
-  unfold is_consistent(sets, by_inclusion)
-}

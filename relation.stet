@@ -57,7 +57,6 @@ fn add_to_rows(edit rows: List<BitSet>, chosen: BitSet, group: Size) {
 
   listed = chosen.list()
   for done, next in listed {
-    invariant rows.size == old rows.size
     invariant every row in 0..rows.size {
       every other: Int {
         rows[row].has(other)

@@ -24,8 +24,6 @@ proof fn next_item_can_stand<T, E>(
   require groups.group_of.size < items.size
   require is_consistent(items, compare), groups.follows(items, compare)
   claim can_stand(groups.standings(items, compare), groups.relation)
-
-  unfold is_consistent(items, compare)
 }
 
 proof fn answers_truly<T, E>(
@@ -36,8 +34,6 @@ proof fn answers_truly<T, E>(
 ) {
   require is_consistent(items, compare), b < a < items.size
   claim compare(items[a], items[b]) returns answer and answer == standing(items, compare, a, b)
-
-  unfold is_consistent(items, compare)
 }
 
 pub proof fn knows_every_pair<T, E>(
@@ -54,6 +50,4 @@ pub proof fn knows_every_pair<T, E>(
           and groups.relation.compare(groups.group_of[a], groups.group_of[b]) == answer)
     }
   }
-
-  unfold is_consistent(items, compare)
 }

@@ -128,7 +128,6 @@ proof fn is_placed(relation: Relation, group_of: [Size], placed: [Size], item: I
   decreases relation.rank(group_of[item])
   claim is_among(placed, item)
 
-  prove not is_free(relation, group_of, placed, item)
   prove every other in 0..group_of.size {
     if relation.below[group_of[item]].has(group_of[other]) { is_among(placed, other) }
   } by {

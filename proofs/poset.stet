@@ -19,8 +19,6 @@ proof fn pair_follows_groups(found: Poset, low: Size, high: Size) {
   claim found.is_next(low, high)
     == are_neighbors(groups.relation, groups.group_of[low], groups.group_of[high])
 
-  unfold found.is_next(low, high)
-  unfold are_neighbors(groups.relation, groups.group_of[low], groups.group_of[high])
   prove every group, leader in groups.leaders {
     found.is_less(low, leader) == groups.relation.below[group].has(groups.group_of[low])
       and found.is_less(leader, high) == groups.relation.below[groups.group_of[high]].has(group)
@@ -50,11 +48,4 @@ proof fn chains_follow_order(
   claim found.are_chains(chains)
 
   prove every place, item in found.order { chains[labels[place]].has(item) }
-  prove every number, chain in chains {
-    every item in chain {
-      item < found.size() and group_chains.chain_of[found.groups.group_of[item]] == number
-    }
-  }
-
-  prove is_partition(chains, found.size())
 }
