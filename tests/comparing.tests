@@ -16,7 +16,7 @@ fn checked_questions(sets: [Int]) -> List<Question> {
   })
 
   for Question { first, second, .. } in questions {
-    expect first != second and pairs.add((min(first, second), max(first, second)))
+    expect first > second and pairs.add((first, second))
   }
 
   expect found.size() == sets.size

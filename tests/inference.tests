@@ -1,0 +1,104 @@
+// Checks each question against a plain model of what the earlier answers leave possible.
+
+import poset { Comparison, Inconsistent }
+import random
+import ./samples { SmallSet, by_inclusion, many_sets, positions, sparse_order }
+
+// The answers so far. Some order agrees with them just if nothing that was denied follows from
+// what was affirmed, since what was affirmed and all that follows from it is then such an order.
+type Facts {
+  at_most: List<List<Bool>>,   // Whether it follows that one item is at most another.
+  denied: List<(Size, Size)>,  // The pairs whose first item was said not to be at most the second.
+}
+
+fn Facts.new(count: Size) -> Facts {
+  Facts { at_most: List.filled_by(count, a => List.filled_by(count, b => a == b)), denied: [] }
+}
+
+// What an answer says: whether its first item is at most its second, and the other way round.
+table halves(answer: Comparison) -> (Bool, Bool) {
+  :less         => (true, false)
+  :greater      => (false, true)
+  :equal        => (true, true)
+  :incomparable => (false, false)
+}
+
+fn Facts.allows(self, a: Size, b: Size, answer: Comparison) -> Bool {
+  (up, down) = halves(answer)
+  if (not up and @at_most[a][b]) or (not down and @at_most[b][a]) { return false }
+
+  @denied.all(((low, high)) => {
+    not (up and @at_most[low][a] and @at_most[b][high])
+      and not (down and @at_most[low][b] and @at_most[a][high])
+  })
+}
+
+fn Facts.record(edit self, a: Size, b: Size, answer: Comparison) {
+  (up, down) = halves(answer)
+  if up { @affirm(a, b) } else { @denied.push((a, b)) }
+  if down { @affirm(b, a) } else { @denied.push((b, a)) }
+}
+
+fn Facts.affirm(edit self, a: Size, b: Size) {
+  highs = positions(@at_most.size).filter(high => @at_most[b][high])
+  for edit row in @at_most {
+    if row[a] {
+      for high in highs { row[high] = true }
+    }
+  }
+}
+
+fn Facts.possible(self, a: Size, b: Size) -> List<Comparison> {
+  Comparison.all.filter(answer => @allows(a, b, answer))
+}
+
+// Sorts `count` items by whatever `reply` says, given the pair and the answers that are possible.
+fn check_questions(count: Size, reply: fn(Size, Size, [Comparison]) -> Comparison) {
+  var facts = Facts.new(count), contradiction: Inconsistent? = none
+  found = poset.sort(positions(count), (first, second) => {
+    possible = facts.possible(first, second)
+    expect contradiction is none and possible.size > 1
+
+    answer = reply(first, second, possible)
+    if not possible.has(answer) { contradiction = Inconsistent { first, second, answer } }
+    facts.record(first, second, answer)
+    answer
+  }) catch Inconsistent(reported) {
+    expect contradiction == reported
+    return
+  }
+
+  // Nothing was guessed either: the answers leave only one way for any two items to stand.
+  expect contradiction is none
+  for a in 0..count {
+    for b in 0..a { expect facts.possible(a, b) == [found.compare(a, b)] }
+  }
+}
+
+fn check_sets(sets: [Int]) {
+  check_questions(sets.size, (a, b, _) => by_inclusion(sets[a], sets[b]))
+}
+
+test "a pair is asked only if the earlier answers leave it open" (sets: List<SmallSet>) {
+  check_sets(sets.map(set => Int(set)))
+}
+
+test "the same holds of longer lists" {
+  check_sets(each(many_sets(1)[..80].list(), sparse_order(1)))
+}
+
+test "the same holds of a comparison that makes up its order as it goes" (seed: u64) {
+  var rng = random.new(seed)
+  check_questions(20, (_, _, possible) => possible[rng.below(possible.size)])
+}
+
+test "Inconsistent is reported just when an answer contradicts the earlier ones" (seed: u64) {
+  var rng = random.new(seed)
+  check_questions(20, (_, _, possible) => {
+    if rng.below(10) == 0 {
+      Comparison.all[rng.below(4)]
+    } else {
+      possible[rng.below(possible.size)]
+    }
+  })
+}
