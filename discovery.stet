@@ -194,13 +194,15 @@ fn Groups.settle<T, E>(
 }
 
 // Every comparison has to go through here, since the claims about what's asked only see these
-// calls.
+// calls. A rule in proved.stet holds the package to that.
 fn ask<T, E>(
   items: [T],
   first: Size,
   second: Size,
   compare: fn(T, T) -> Comparison fails E,
 ) -> Comparison {
+  claim if compare(items[first], items[second]) returns answer { succeeds and result == answer }
+
   compare(items[first], items[second])
 }
 

@@ -50,6 +50,11 @@ pub fn sort<T, E>(items: [T], compare: fn(T, T) -> Comparison fails E) -> Poset
     fails E | Inconsistent {
   claim if succeeds { result.size() == items.size }
 
+  // An item is only ever compared with an earlier one, and no pair is compared twice.
+  claim before discovery.ask(_, later, earlier) {
+    earlier < later and discovery.ask(first: later, second: earlier) never called
+  }
+
   // With a consistent comparison it succeeds, and knows what that would say of any two items.
   claim if is_consistent(items, compare) {
     succeeds and every a in 0..items.size {

@@ -1,6 +1,7 @@
 // This file is only here for its proofs, and the package's users can't import it.
 
 import ./comparison { Comparison, is_consistent }
+import ./discovery { Inconsistent }
 import ./poset { Cover, Poset }
 
 pub data NoAnswer {}
@@ -9,6 +10,20 @@ pub data NoAnswer {}
 // on just its two items can be written as a table, so this one stands for them all.
 pub fn sort_by_table(items: [Size], answers: Map<(Size, Size), Comparison>) -> Poset {
   poset.sort(items, (a, b) => answers.get((a, b)) else fail NoAnswer {})
+}
+
+// `sort`'s claims about what's compared only see the calls of `ask`. This shows that there's no way
+// round that function, and that each call of it compares only once.
+claim before watched(_, _, _) inside discovery.ask { watched never called }
+
+// It's an export because a rule that says `inside` is only proved of an export or a main.
+export fn sort_watched(items: [Size], answers: Map<(Size, Size), Comparison>)
+    fails NoAnswer | Inconsistent {
+  _ = poset.sort(items, (a, b) => watched(answers, a, b))
+}
+
+fn watched(answers: Map<(Size, Size), Comparison>, a: Size, b: Size) -> Comparison {
+  answers.get((a, b)) else fail NoAnswer {}
 }
 
 // No other chains that hold everything are fewer, and no other incomparable set is larger.
