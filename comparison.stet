@@ -10,6 +10,14 @@ pub table Comparison.of(is_at_most: Bool, is_at_least: Bool) -> Comparison {
   false | false => :incomparable
 }
 
+// The claims about consistent comparisons use this table too, so they wouldn't notice a slip in it.
+claim every is_at_most: Bool {
+  every is_at_least: Bool {
+    answer = Comparison.of(is_at_most, is_at_least)
+    (answer is :less | :equal) == is_at_most and (answer is :greater | :equal) == is_at_least
+  }
+}
+
 expect Comparison.of(1 <= 2, 1 >= 2) == :less and Comparison.of(2 <= 1, 2 >= 1) == :greater
 expect Comparison.of(true, true) == :equal and Comparison.of(false, false) == :incomparable
 

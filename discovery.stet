@@ -29,6 +29,7 @@ pub type Groups {
   claim @leaders.size == @relation.below.size
   claim every group in @group_of { group < @leaders.size }
   claim every group, leader in @leaders { leader < @group_of.size and @group_of[leader] == group }
+  claim every item, group in @group_of { @leaders[group] <= item }
   claim every group in 0..@leaders.size { is_in_a_run(@runs, group) }
 
 // Groups the items, and finds the order among the groups.

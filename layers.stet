@@ -6,12 +6,17 @@ import ./relation { Relation }
 pub fn layer_numbers(relation: Relation) -> List<Size> {
   claim result.size == relation.below.size
   claim every group in 0..result.size { is_layer_of(relation, result, group) }
+  claim every group in 0..result.size { fills_up_to(result, result[group]) }
 
   var layer_of: List<Size> = List.filled(relation.size(), 0)
   for done, group in relation.ascending {
     invariant every at in 0..done { is_layer_of(relation, layer_of, relation.ascending[at]) }
 
     layer_of[group] = layer_over(relation.below[group].list(), layer_of)
+  }
+
+  prove every group in 0..layer_of.size { fills_up_to(layer_of, layer_of[group]) } by {
+    no_layer_is_skipped(relation, layer_of, group)
   }
 
   layer_of
@@ -37,4 +42,22 @@ pub spec fn is_layer_of(relation: Relation, layer_of: [Size], group: Int) -> Boo
   })
     and (layer_of[group] == 0
       or any low in 0..layer_of.size { lesser.has(low) and layer_of[low] + 1 == layer_of[group] })
+}
+
+// This layer and each one below it has a group.
+pub spec fn fills_up_to(layer_of: [Size], top: Int) -> Bool {
+  every layer in 0..top + 1 {
+    any group in 0..layer_of.size { layer_of[group] == layer }
+  }
+}
+
+proof fn no_layer_is_skipped(relation: Relation, layer_of: [Size], group: Int) {
+  require layer_of.size == relation.below.size, 0 <= group < layer_of.size
+  require every other in 0..layer_of.size { is_layer_of(relation, layer_of, other) }
+  decreases layer_of[group]
+  claim fills_up_to(layer_of, layer_of[group])
+
+  if layer_of.find_where(layer => layer + 1 == layer_of[group]) is some(low) {
+    no_layer_is_skipped(relation, layer_of, low)
+  }
 }

@@ -33,6 +33,7 @@ pub type Poset {
   claim every place, item in @order {
     is_first_free(@groups.relation, @groups.group_of, @order[..place], item)
   }
+  claim @keeps_ties(@order)
 
 // The fewest chains that hold every item, and a largest set of mutually incomparable items. They're
 // the same size, which shows that both are best, since no chain can hold two items of the set.
@@ -86,6 +87,7 @@ pub fn Poset.size(self) -> Size { @groups.group_of.size }
 pub fn Poset.compare(self, a: Size, b: Size) -> Comparison {
   require a < @size(), b < @size()
   claim (result == :less) == @is_less(a, b) and (result == :greater) == @is_less(b, a)
+  claim (result == :equal) == @is_equal(a, b)
   claim (result is :less | :equal) == @is_at_most(a, b)
   claim (result == :incomparable) == (not @is_at_most(a, b) and not @is_at_most(b, a))
 
@@ -95,7 +97,8 @@ pub fn Poset.compare(self, a: Size, b: Size) -> Comparison {
 // The items in layers, lowest first. An item is in the first layer that's above everything less
 // than it, so no item is less than another in its layer. Each layer is in the input's order.
 pub fn Poset.layers(self) -> List<List<Size>> {
-  claim is_partition(result, @size())
+  claim is_partition(result, @size()) and @joins_ties(result)
+  claim every layer in result { not layer.is_empty() and @is_in_input_order(layer) }
 
   // Whatever is less than an item is in a lower layer.
   claim every i, lower in result {
@@ -154,6 +157,13 @@ pub fn Poset.just_below(self, item: Size) -> List<Size> {
 pub fn Poset.cover(self) -> Cover {
   claim @are_chains(result.chains) and @are_incomparable(result.incomparable)
   claim result.chains.size == result.incomparable.size
+  claim every number, chain in result.chains { chain.has(result.incomparable[number]) }
+
+  // Equal items share a chain, in the input's order, and only the first of them can be picked.
+  claim @joins_ties(result.chains) and every chain in result.chains { @keeps_ties(chain) }
+  claim every pick in result.incomparable {
+    every earlier in 0..pick { not @is_equal(earlier, pick) }
+  }
 
   found = fewest_chains(@groups.relation)
   labels = @order.map(item => found.chain_of[@groups.group_of[item]])
@@ -192,6 +202,33 @@ pub spec fn Poset.is_at_most(self, a: Int, b: Int) -> Bool {
   0 <= a < @size()
     and 0 <= b < @size()
     and (@groups.group_of[a] == @groups.group_of[b] or @is_less(a, b))
+}
+
+// The same as `compare(a, b) == :equal`.
+pub spec fn Poset.is_equal(self, a: Int, b: Int) -> Bool {
+  0 <= a < @size() and 0 <= b < @size() and @groups.group_of[a] == @groups.group_of[b]
+}
+
+// Equal items are in the input's order.
+pub spec fn Poset.keeps_ties(self, items: [Size]) -> Bool {
+  every j in 0..items.size {
+    every i in 0..j {
+      if @is_equal(items[i], items[j]) { items[i] < items[j] }
+    }
+  }
+}
+
+// Equal items are never in different lists.
+pub spec fn Poset.joins_ties(self, lists: [List<Size>]) -> Bool {
+  every i, one in lists {
+    every j, other in lists {
+      every a in one {
+        every b in other {
+          if @is_equal(a, b) { i == j }
+        }
+      }
+    }
+  }
 }
 
 // The lists hold every item exactly once, and each of them ascends.

@@ -62,3 +62,13 @@ pub fn sort_sets(sets: [u8]) -> Poset {
 }
 
 fn by_inclusion(a: u8, b: u8) -> Comparison { Comparison.of(a & b == a, a & b == b) }
+
+// Equal items have the same neighbors, and aren't each other's.
+pub proof fn ties_share_neighbors(found: Poset, a: Size, b: Size) {
+  require found.is_equal(a, b)
+  claim not found.is_next(a, b)
+  claim every other in 0..found.size() {
+    found.is_next(a, other) == found.is_next(b, other)
+      and found.is_next(other, a) == found.is_next(other, b)
+  }
+}

@@ -25,6 +25,11 @@ fn check_cover(sets: [Int]) {
 
   for number, chain in chains {
     expect chain.has(incomparable[number])
+    expect sets.find(sets[incomparable[number]]) == incomparable[number]
+    for item in chain {
+      expect chain.count(other => sets[other] == sets[item]) == sets.count(set => set == sets[item])
+    }
+
     for at in 1..chain.size {
       step = by_inclusion(sets[chain[at - 1]], sets[chain[at]])
       expect step == :less or (step == :equal and chain[at - 1] < chain[at])
