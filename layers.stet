@@ -4,13 +4,14 @@ import ./relation { Relation }
 
 // Returns each group's layer, which is the first one above all the groups that are less than it.
 pub fn layer_numbers(relation: Relation) -> List<Size> {
-  claim result.size == relation.below.size
+  claim result.size == relation.below.size and every layer in result { layer <= result.size }
   claim every group in 0..result.size { is_layer_of(relation, result, group) }
   claim every group in 0..result.size { fills_up_to(result, result[group]) }
 
   var layer_of: List<Size> = List.filled(relation.size(), 0)
   for done, group in relation.ascending {
     invariant every at in 0..done { is_layer_of(relation, layer_of, relation.ascending[at]) }
+    invariant every layer in layer_of { layer <= done }
 
     layer_of[group] = layer_over(relation.below[group].list(), layer_of)
   }
@@ -25,6 +26,7 @@ pub fn layer_numbers(relation: Relation) -> List<Size> {
 // Returns the first layer that's above all of these groups.
 fn layer_over(groups: [Size], layer_of: [Size]) -> Size {
   proved require every group in groups { group < layer_of.size }
+  proved require every layer in layer_of { layer <= layer_of.size }
   claim every group in groups { layer_of[group] < result }
   claim result == 0 or any group in groups { layer_of[group] + 1 == result }
 

@@ -10,6 +10,8 @@ import ./relation { Relation, lists_each_once }
 // lesser one left to place.
 internal fn stable_order(relation: Relation, group_of: [Size]) -> List<Size> {
   proved require are_groups(relation, group_of)
+  claim never panics
+  claim terminates
   claim result.size == group_of.size and lists_each_once(result, group_of.size)
   claim every place, item in result { is_first_free(relation, group_of, result[..place], item) }
   claim puts_lesser_first(relation, group_of, result)
@@ -32,7 +34,9 @@ internal fn stable_order(relation: Relation, group_of: [Size]) -> List<Size> {
     }
 
     invariant is_valid_start(relation, group_of, order)
+    decreases group_of.size - order.size
 
+    proof pigeonhole_in_range(order, placed => placed, 0, group_of.size)
     spec before = order
     spec blockers_before = blockers
     ready.remove(item)
@@ -52,6 +56,7 @@ internal fn stable_order(relation: Relation, group_of: [Size]) -> List<Size> {
 // Returns how many items are less than each group.
 fn count_blockers(relation: Relation, group_of: [Size]) -> List<Int> {
   proved require are_groups(relation, group_of)
+  claim never panics
   claim counts_blockers(relation, group_of, [], result)
 
   var blockers = List.filled(relation.size(), 0)
@@ -74,6 +79,8 @@ fn count_blockers(relation: Relation, group_of: [Size]) -> List<Int> {
 fn release(groups: [Size], members: [List<Size>], edit blockers: List<Int>, edit ready: BitSet) {
   proved require members.size == blockers.size, every group in groups { group < blockers.size }
   proved require every at in 1..groups.size { groups[at - 1] < groups[at] }
+  proved require every count in blockers { count >= 0 }
+  claim never panics
   claim is_released(groups, members, old blockers, blockers, old ready, ready)
 
   for group in groups {

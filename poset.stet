@@ -86,6 +86,8 @@ pub fn Poset.size(self) -> Size { @groups.group_of.size }
 // How the item at position `a` stands to the one at `b`, whether that was asked or inferred.
 pub fn Poset.compare(self, a: Size, b: Size) -> Comparison {
   require a < @size(), b < @size()
+  claim never panics
+  claim terminates
   claim (result == :less) == @is_less(a, b) and (result == :greater) == @is_less(b, a)
   claim (result == :equal) == @is_equal(a, b)
   claim (result is :less | :equal) == @is_at_most(a, b)
@@ -97,6 +99,8 @@ pub fn Poset.compare(self, a: Size, b: Size) -> Comparison {
 // The items in layers, lowest first. An item is in the first layer that's above everything less
 // than it, so no item is less than another in its layer. Each layer is in the input's order.
 pub fn Poset.layers(self) -> List<List<Size>> {
+  claim never panics
+  claim terminates
   claim is_partition(result, @size()) and @joins_ties(result)
   claim every layer in result { not layer.is_empty() and @is_in_input_order(layer) }
 
@@ -136,6 +140,8 @@ pub fn Poset.layers(self) -> List<List<Size>> {
 // The items that are greater than `item` with nothing in between, in the input's order.
 pub fn Poset.just_above(self, item: Size) -> List<Size> {
   require item < @size()
+  claim never panics
+  claim terminates
   claim every other in 0..@size() { result.has(other) == @is_next(item, other) }
   claim @is_in_input_order(result)
 
@@ -146,6 +152,8 @@ pub fn Poset.just_above(self, item: Size) -> List<Size> {
 // The items that are less than `item` with nothing in between, in the input's order.
 pub fn Poset.just_below(self, item: Size) -> List<Size> {
   require item < @size()
+  claim never panics
+  claim terminates
   claim every other in 0..@size() { result.has(other) == @is_next(other, item) }
   claim @is_in_input_order(result)
 

@@ -9,6 +9,10 @@ pub data NoAnswer {}
 // A generic function is only proved for the closures that it's given. Any comparison that depends
 // on just its two items can be written as a table, so this one stands for them all.
 pub fn sort_by_table(items: [Size], answers: Map<(Size, Size), Comparison>) -> Poset {
+  // The one recursion halves a list at each level, so it's never more than 50 deep.
+  claim never panics except ["deep recursion"]
+  claim terminates
+
   poset.sort(items, (a, b) => answers.get((a, b)) else fail NoAnswer {})
 }
 
