@@ -31,6 +31,7 @@ type Survey {
 }
 
 pub fn fewest_chains(relation: Relation) -> GroupChains {
+  claim never panics
   claim result.is_best_for(relation)
 
   var links = greedy_links(relation)
@@ -42,13 +43,22 @@ pub fn fewest_chains(relation: Relation) -> GroupChains {
 
     // The searches of a round share what they've tried, so a round visits each group only once.
     var tried = BitSet.new()
-    for top in links.tops() { links.link_up(relation, top, steps, edit tried) }
+    for top in links.tops() {
+      invariant links.ends_at_bottoms(steps, tried)
+
+      links.link_up(relation, top, steps, edit tried)
+    }
   }
 }
 
 fn survey(relation: Relation, links: Links) -> Survey {
   proved require links.fit(relation)
+  claim never panics
   claim is_surveyed(relation, links, result.reached, [])
+  claim result.steps.is_empty() or links.ends_at_bottoms(result.steps, BitSet.new())
+  claim if result.steps.is_empty() {
+    every group: Int { not result.reached.has(group) }
+  }
 
   var steps = List<BitSet>(), reached = BitSet.new(), movers = links.tops()
   while not movers.is_empty() {
@@ -131,14 +141,16 @@ fn Links.tops(self) -> List<Size> {
 
 // Tries to link a chain's top to something greater, by following the survey's steps to a bottom.
 fn Links.link_up(edit self, relation: Relation, top: Size, steps: [BitSet], edit tried: BitSet) {
-  proved require @fit(relation), top < @up.size
-  claim @fit(relation)
+  proved require @fit(relation), top < @up.size, @ends_at_bottoms(steps, tried)
+  claim never panics
+  claim @fit(relation) and @ends_at_bottoms(steps, tried)
 
   var path: List<Size> = [top]
   while path.last() is some(low) {
     // Each group of the path could take over the next one's link.
     invariant @can_shift(relation, path)
     invariant every at in 1..path.size { @up[path[at]] is some(taken) and tried.has(taken) }
+    invariant path.size <= steps.size and @ends_at_bottoms(steps, tried)
 
     // The survey has a step after each one that holds a rival, so the path can't outrun the steps.
     high = @next_to_try(copy relation.above[low], steps[path.size - 1], tried) else {
@@ -155,7 +167,9 @@ fn Links.link_up(edit self, relation: Relation, top: Size, steps: [BitSet], edit
 // Returns a candidate that's in the step and hasn't been tried. A bottom is best, as it ends the
 // search.
 fn Links.next_to_try(self, take candidates: BitSet, step: BitSet, tried: BitSet) -> Size? {
-  claim if result is some(high) { (old candidates).has(high) and not tried.has(high) }
+  claim if result is some(high) {
+    (old candidates).has(high) and step.has(high) and not tried.has(high)
+  }
 
   candidates.retain_all(step)
   candidates.remove_all(tried)
@@ -170,13 +184,21 @@ fn Links.shift_links(edit self, path: [Size], bottom: Size, relation: ProofOnly<
     bottom < @down.size,
     @down[bottom] is none
   proved require path.last() is some(last) and relation.below[bottom].has(last)
+  claim never panics
   claim @fit(relation)
+  claim every group in 0..@down.size {
+    if group != bottom and (old @down)[group] is none { @down[group] is none }
+  }
 
   var high = bottom
   for at, low in reverse path {
     invariant @fit(relation) and high < @down.size and @down[high] is none
     invariant at == 0 or relation.below[high].has(path[at - 1])
     invariant every earlier in 1..at { @up[path[earlier]] == (old @up)[path[earlier]] }
+    invariant high == bottom or (old @down)[high] is not none
+    invariant every group in 0..@down.size {
+      if group != bottom and (old @down)[group] is none { @down[group] is none }
+    }
 
     high = @link(low, high) else return
   }

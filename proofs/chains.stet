@@ -97,3 +97,10 @@ spec fn are_picks(
       and (pick == tops[chain] or (links.up[pick] is some(next) and reached.has(next)))
   }
 }
+
+// The last step holds no rival, unless that's in a group that has been tried.
+spec fn Links.ends_at_bottoms(self, steps: [BitSet], tried: BitSet) -> Bool {
+  steps.size > 0 and every high in 0..@down.size {
+    if steps[steps.size - 1].has(high) and not tried.has(high) { @down[high] is none }
+  }
+}
