@@ -32,46 +32,73 @@ type Survey {
 
 pub fn fewest_chains(relation: Relation) -> GroupChains {
   claim never panics
+  claim terminates
   claim result.is_best_for(relation)
 
   var links = greedy_links(relation)
   loop {
     invariant links.fit(relation)
+    decreases links.chain_count()
 
     Survey { steps, reached } = survey(relation, links)
     if not reached.has_any(links.bottoms) { return number_chains(relation, links, reached) }
 
-    // The searches of a round share what they've tried, so a round visits each group only once.
-    var tried = BitSet.new()
-    for top in links.tops() {
-      invariant links.ends_at_bottoms(steps, tried)
-
-      links.link_up(relation, top, steps, edit tried)
-    }
+    links.add_links(relation, steps)
   }
 }
 
 fn survey(relation: Relation, links: Links) -> Survey {
   proved require links.fit(relation)
   claim never panics
+  claim terminates
   claim is_surveyed(relation, links, result.reached, [])
   claim result.steps.is_empty() or links.ends_at_bottoms(result.steps, BitSet.new())
-  claim if result.steps.is_empty() {
-    every group: Int { not result.reached.has(group) }
-  }
+  claim are_steps(relation, links, result.steps) and is_union(result.reached, result.steps)
 
   var steps = List<BitSet>(), reached = BitSet.new(), movers = links.tops()
   while not movers.is_empty() {
     invariant is_surveyed(relation, links, reached, movers)
+    invariant are_steps(relation, links, steps) and is_union(reached, steps)
+    invariant every low in movers { links.moves_at(low, steps, steps.size) }
+    decreases (count_missing(reached, relation.size()), movers.size)
 
+    spec reached_before = reached
+    spec steps_before = steps
     var step = all_above(relation, movers)
     step.remove_all(reached)
     reached.add_all(step)
+    proof fewer_missing(reached_before, reached, relation.size())
     movers = step.list().filter_map(high => links.down[high])
     steps.push(step)
   }
 
   Survey { steps, reached }
+}
+
+// One round of searches. They share what they've tried, so a round visits each group only once.
+fn Links.add_links(edit self, relation: Relation, steps: [BitSet]) {
+  proved require @fit(relation), @ends_at_bottoms(steps, BitSet.new())
+  proved require are_steps(relation, self, steps)
+  claim never panics
+  claim terminates
+  claim @fit(relation)
+  claim @chain_count() < (old self).chain_count() or (old self).has_no_bottom_in(steps)
+
+  var tried = BitSet.new()
+  tops = @tops()
+  for done, top in tops {
+    invariant @fit(relation) and @ends_at_bottoms(steps, tried)
+    invariant @chain_count() < (old self).chain_count()
+      or (identical(self, old self)
+        and @is_searched(relation, steps, tried, [])
+        and every at in 0..done { is_spent(relation, tops[at], steps[0], tried) })
+
+    @link_up(relation, top, steps, edit tried)
+  }
+
+  proof if @chain_count() >= (old self).chain_count() {
+    no_bottom_is_missed(relation, self, steps, tried)
+  }
 }
 
 fn all_above(relation: Relation, groups: [Size]) -> BitSet {
@@ -126,7 +153,7 @@ fn Links.link(edit self, low: Size, bottom: Size) -> Size? {
 }
 
 fn Links.tops(self) -> List<Size> {
-  claim every top in result { top < @up.size }
+  claim every top in result { top < @up.size and @up[top] is none }
   claim every group in 0..@up.size {
     if @up[group] is none { result.has(group) }
   }
@@ -143,7 +170,21 @@ fn Links.tops(self) -> List<Size> {
 fn Links.link_up(edit self, relation: Relation, top: Size, steps: [BitSet], edit tried: BitSet) {
   proved require @fit(relation), top < @up.size, @ends_at_bottoms(steps, tried)
   claim never panics
+  proved require are_apart(steps)
+  claim terminates
   claim @fit(relation) and @ends_at_bottoms(steps, tried)
+  claim @chain_count() <= (old self).chain_count()
+  claim every high: Int {
+    if (old tried).has(high) { tried.has(high) }
+  }
+
+  // It adds a link, or else it has tried all that the top leads to.
+  claim if (old @up)[top] is none and (old self).is_searched(relation, steps, old tried, []) {
+    @chain_count() < (old self).chain_count()
+      or (identical(self, old self)
+        and @is_searched(relation, steps, tried, [])
+        and is_spent(relation, top, steps[0], tried))
+  }
 
   var path: List<Size> = [top]
   while path.last() is some(low) {
@@ -151,6 +192,21 @@ fn Links.link_up(edit self, relation: Relation, top: Size, steps: [BitSet], edit
     invariant @can_shift(relation, path)
     invariant every at in 1..path.size { @up[path[at]] is some(taken) and tried.has(taken) }
     invariant path.size <= steps.size and @ends_at_bottoms(steps, tried)
+    invariant if path.is_empty() {
+      is_spent(relation, top, steps[0], tried)
+    } else {
+      path[0] == top
+    }
+
+    invariant if (old self).is_searched(relation, steps, old tried, []) {
+      @is_searched(relation, steps, tried, path)
+    }
+
+    invariant every high: Int {
+      if (old tried).has(high) { tried.has(high) }
+    }
+
+    decreases (count_missing(tried, @up.size), path.size)
 
     // The survey has a step after each one that holds a rival, so the path can't outrun the steps.
     high = @next_to_try(copy relation.above[low], steps[path.size - 1], tried) else {
@@ -158,7 +214,9 @@ fn Links.link_up(edit self, relation: Relation, top: Size, steps: [BitSet], edit
       continue
     }
 
+    spec tried_before = tried
     tried.add(high)
+    proof fewer_missing(tried_before, tried, @up.size)
     rival = @down[high] else return @shift_links(path, high, proof_only(relation))
     path.push(rival)
   }
@@ -169,6 +227,12 @@ fn Links.link_up(edit self, relation: Relation, top: Size, steps: [BitSet], edit
 fn Links.next_to_try(self, take candidates: BitSet, step: BitSet, tried: BitSet) -> Size? {
   claim if result is some(high) {
     (old candidates).has(high) and step.has(high) and not tried.has(high)
+  }
+
+  claim if result is none {
+    every high: Int {
+      if (old candidates).has(high) and step.has(high) { tried.has(high) }
+    }
   }
 
   candidates.retain_all(step)
@@ -186,6 +250,7 @@ fn Links.shift_links(edit self, path: [Size], bottom: Size, relation: ProofOnly<
   proved require path.last() is some(last) and relation.below[bottom].has(last)
   claim never panics
   claim @fit(relation)
+  claim @chain_count() == (old self).chain_count() - Int((old @up)[path[0]] is none)
   claim every group in 0..@down.size {
     if group != bottom and (old @down)[group] is none { @down[group] is none }
   }
@@ -195,6 +260,9 @@ fn Links.shift_links(edit self, path: [Size], bottom: Size, relation: ProofOnly<
     invariant @fit(relation) and high < @down.size and @down[high] is none
     invariant at == 0 or relation.below[high].has(path[at - 1])
     invariant every earlier in 1..at { @up[path[earlier]] == (old @up)[path[earlier]] }
+    invariant @chain_count() == (old self).chain_count()
+    invariant (@up[path[0]] is none) == ((old @up)[path[0]] is none)
+    invariant at > 0 or (old @up)[path[0]] is not none
     invariant high == bottom or (old @down)[high] is not none
     invariant every group in 0..@down.size {
       if group != bottom and (old @down)[group] is none { @down[group] is none }

@@ -164,6 +164,7 @@ pub fn Poset.just_below(self, item: Size) -> List<Size> {
 // Splits the items into the fewest chains, and finds a largest set of mutually incomparable items.
 pub fn Poset.cover(self) -> Cover {
   claim never panics
+  claim terminates
   claim @are_chains(result.chains) and @are_incomparable(result.incomparable)
   claim result.chains.size == result.incomparable.size
   claim every number, chain in result.chains { chain.has(result.incomparable[number]) }

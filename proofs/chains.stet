@@ -104,3 +104,125 @@ spec fn Links.ends_at_bottoms(self, steps: [BitSet], tried: BitSet) -> Bool {
     if steps[steps.size - 1].has(high) and not tried.has(high) { @down[high] is none }
   }
 }
+
+// The rest is for the proof that the search ends.
+
+spec fn Links.chain_count(self) -> Int { @up.count(next => next is none) }
+
+// How many of the numbers before `end` aren't in the set.
+spec fn count_missing(set: BitSet, end: Int) -> Int {
+  claim result >= 0
+
+  if end <= 0 { 0 } else { count_missing(set, end - 1) + Int(not set.has(end - 1)) }
+}
+
+proof fn fewer_missing(before: BitSet, after: BitSet, end: Size) {
+  require every n in 0..end {
+    if before.has(n) { after.has(n) }
+  }
+
+  claim count_missing(after, end) <= count_missing(before, end)
+  claim if any n in 0..end { after.has(n) and not before.has(n) } {
+    count_missing(after, end) < count_missing(before, end)
+  }
+
+  if end > 0 { fewer_missing(before, after, end - 1) }
+}
+
+// The tops move at the first step, and after that, the rivals for the groups of the step before.
+spec fn Links.moves_at(self, low: Int, steps: [BitSet], at: Int) -> Bool {
+  0 <= low < @up.size
+    and 0 <= at <= steps.size
+    and if at == 0 {
+      @up[low] is none
+    } else {
+      @up[low] is some(taken) and steps[at - 1].has(taken)
+    }
+}
+
+// Each group of a step is above one that moves at that step, and is in no other step.
+spec fn are_steps(relation: Relation, links: Links, steps: [BitSet]) -> Bool {
+  are_apart(steps) and every at in 0..steps.size {
+    every high in 0..relation.above.size {
+      if steps[at].has(high) {
+        any low in 0..relation.above.size {
+          links.moves_at(low, steps, at) and relation.above[low].has(high)
+        }
+      }
+    }
+  }
+}
+
+spec fn are_apart(steps: [BitSet]) -> Bool {
+  every j in 0..steps.size {
+    every i in 0..j {
+      every group: Int { not (steps[i].has(group) and steps[j].has(group)) }
+    }
+  }
+}
+
+spec fn is_union(set: BitSet, parts: [BitSet]) -> Bool {
+  every group: Int {
+    set.has(group) == any at in 0..parts.size { parts[at].has(group) }
+  }
+}
+
+// All that's above this group in the step has been tried.
+spec fn is_spent(relation: Relation, low: Int, step: BitSet, tried: BitSet) -> Bool {
+  0 <= low < relation.above.size and every high in 0..relation.above.size {
+    if relation.above[low].has(high) and step.has(high) { tried.has(high) }
+  }
+}
+
+// Each group that was tried has a rival, which has nothing left to try unless it's on the path.
+spec fn Links.is_searched(
+  self,
+  relation: Relation,
+  steps: [BitSet],
+  tried: BitSet,
+  path: [Size],
+) -> Bool {
+  (every high in 0..@down.size { not tried.has(high) or @down[high] is not none })
+    and every at in 1..steps.size {
+      every high in 0..@down.size {
+        if tried.has(high) and steps[at - 1].has(high) and @down[high] is some(rival) {
+          (at < path.size and path[at] == rival) or is_spent(relation, rival, steps[at], tried)
+        }
+      }
+    }
+}
+
+spec fn Links.has_no_bottom_in(self, steps: [BitSet]) -> Bool {
+  every at in 0..steps.size {
+    every high in 0..@down.size { not steps[at].has(high) or @down[high] is not none }
+  }
+}
+
+// If every search of a round fails, they've tried all of each step, and none of that was a bottom.
+proof fn no_bottom_is_missed(relation: Relation, links: Links, steps: [BitSet], tried: BitSet) {
+  require links.fit(relation), steps.size > 0, are_steps(relation, links, steps)
+  require links.is_searched(relation, steps, tried, [])
+  require every top in 0..links.up.size {
+    if links.up[top] is none { is_spent(relation, top, steps[0], tried) }
+  }
+
+  claim links.has_no_bottom_in(steps)
+
+  prove every at in 0..steps.size {
+    every high in 0..links.down.size { not steps[at].has(high) or tried.has(high) }
+  } by {
+    step_was_tried(relation, links, steps, tried, at)
+  }
+}
+
+proof fn step_was_tried(relation: Relation, links: Links, steps: [BitSet], tried: BitSet, at: Int) {
+  require links.fit(relation), 0 <= at < steps.size, are_steps(relation, links, steps)
+  require links.is_searched(relation, steps, tried, [])
+  require every top in 0..links.up.size {
+    if links.up[top] is none { is_spent(relation, top, steps[0], tried) }
+  }
+
+  claim every high in 0..links.down.size { not steps[at].has(high) or tried.has(high) }
+
+  if at > 0 { step_was_tried(relation, links, steps, tried, at - 1) }
+}
