@@ -36,6 +36,7 @@ pub type Groups {
 pub fn discover<T, E>(items: [T], compare: fn(T, T) -> Comparison fails E) -> Groups {
   claim if succeeds { result.group_of.size == items.size }
   claim if is_consistent(items, compare) { succeeds and result.follows(items, compare) }
+  claim if succeeds { result.has_answers() }
 
   // An item is only ever compared with an earlier one, and no pair is compared twice.
   claim before ask(_, later, earlier) {
@@ -46,6 +47,7 @@ pub fn discover<T, E>(items: [T], compare: fn(T, T) -> Comparison fails E) -> Gr
   for item in 0..items.size {
     invariant groups.group_of.size == item
     invariant ask never failed and every ask(_, later) returned _ { later < item }
+    invariant groups.has_answers()
 
     // The items so far are fully worked out before the next one is looked at.
     invariant if is_consistent(items, compare) { groups.follows(items, compare) }
@@ -62,6 +64,7 @@ fn Groups.add_item<T, E>(edit self, items: [T], compare: fn(T, T) -> Comparison 
 
   proved require @group_of.size < items.size
   claim if succeeds { @group_of.size == old @group_of.size + 1 }
+  claim if succeeds { @has_answers() and @extends(old self) }
   claim if was_right { succeeds and @follows(items, compare) }
   claim before ask(_, later, earlier) {
     earlier < later and later == old @group_of.size and ask(second: earlier) never called
@@ -79,6 +82,7 @@ fn Groups.add_item<T, E>(edit self, items: [T], compare: fn(T, T) -> Comparison 
       later == @group_of.size and not @may_ask(earlier, placement)
     }
 
+    invariant @holds_answers(placement)
     invariant if was_right { placement.is_true(truth, @relation) }
     invariant every earlier in 0..done {
       every group in @runs[earlier] { not placement.is_open(group) }
@@ -117,8 +121,12 @@ fn Groups.search<T, E>(
   proved require @group_of.size < items.size, placement.fits(@relation)
   claim placement.fits(@relation)
   claim if succeeds and result is some(group) { group < @leaders.size }
-  claim every group: Size {
-    if placement.is_open(group) { (old placement).is_open(group) }
+  claim placement.keeps(old placement)
+  claim if succeeds and result is none { @holds_answers(placement) }
+  claim if succeeds and result is some(group) {
+    placement.allows(group, :equal) and every ask(_, _, earlier) returned answer {
+      @holds(placement, earlier, answer) or (earlier == @leaders[group] and answer == :equal)
+    }
   }
 
   claim if succeeds and result is none {
@@ -170,11 +178,11 @@ fn Groups.settle<T, E>(
 
   proved require @group_of.size < items.size, placement.fits(@relation), placement.is_open(group)
   claim placement.fits(@relation)
-  claim every other: Size {
-    if placement.is_open(other) { (old placement).is_open(other) }
+  claim placement.keeps(old placement)
+  claim if succeeds {
+    if result == :equal { placement.allows(group, :equal) } else { placement.knows(group, result) }
   }
 
-  claim if succeeds and result != :equal { not placement.is_open(group) }
   claim if is_consistent(items, compare) and (old placement).is_true(truth, @relation) {
     succeeds and placement.is_true(truth, @relation) and result == truth[group]
   }
@@ -266,4 +274,20 @@ pub spec fn Groups.follows<T, E>(
 // The item leads a group that's still open.
 spec fn Groups.may_ask(self, item: Size, placement: Placement) -> Bool {
   item < @group_of.size and @leaders[@group_of[item]] == item and placement.is_open(@group_of[item])
+}
+
+// How one item stands to another.
+pub spec fn Groups.compare(self, a: Int, b: Int) -> Comparison {
+  Comparison.of(@is_at_most(a, b), @is_at_most(b, a))
+}
+
+pub spec fn Groups.is_at_most(self, a: Int, b: Int) -> Bool {
+  0 <= a < @group_of.size
+    and 0 <= b < @group_of.size
+    and (@group_of[a] == @group_of[b] or @relation.below[@group_of[b]].has(@group_of[a]))
+}
+
+// The groups agree with every answer so far.
+pub spec fn Groups.has_answers(self) -> Bool {
+  every ask(_, a, b) returned answer { b < a < @group_of.size and @compare(a, b) == answer }
 }

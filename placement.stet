@@ -121,7 +121,23 @@ pub spec fn Placement.is_true(self, truth: [Comparison], relation: Relation) -> 
   }
 }
 
-// An answer settles its group, opens no other, and leads to nothing false if it's true itself.
+// The group is settled, and this is how the item stands to it.
+pub spec fn Placement.knows(self, group: Size, answer: Comparison) -> Bool {
+  not @is_open(group) and answer == Comparison.of(@greater.has(group), @lesser.has(group))
+}
+
+// Whatever was settled before is still settled, and in the same way.
+pub spec fn Placement.keeps(self, before: Placement) -> Bool {
+  every group: Size {
+    if not before.is_open(group) {
+      not @is_open(group)
+        and @lesser.has(group) == before.lesser.has(group)
+        and @greater.has(group) == before.greater.has(group)
+    }
+  }
+}
+
+// An answer settles its group, unsettles no other, and leads to nothing false if it's true itself.
 pub spec fn Placement.is_step_from(
   self,
   before: Placement,
@@ -129,13 +145,7 @@ pub spec fn Placement.is_step_from(
   group: Size,
   answer: Comparison,
 ) -> Bool {
-  not @is_open(group)
-    and (every other: Size {
-      if @is_open(other) { before.is_open(other) }
-    })
-    and every truth: List<Comparison> {
-      if before.is_true(truth, relation) and truth.get(group) == answer {
-        @is_true(truth, relation)
-      }
-    }
+  @knows(group, answer) and @keeps(before) and every truth: List<Comparison> {
+    if before.is_true(truth, relation) and truth.get(group) == answer { @is_true(truth, relation) }
+  }
 }

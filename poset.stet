@@ -56,6 +56,13 @@ pub fn sort<T, E>(items: [T], compare: fn(T, T) -> Comparison fails E) -> Poset
     earlier < later and discovery.ask(first: later, second: earlier) never called
   }
 
+  // Whatever the comparison is, a result agrees with every answer that it gave.
+  claim if succeeds {
+    every discovery.ask(_, a, b) returned answer {
+      b < a < items.size and result.compare(a, b) == answer
+    }
+  }
+
   // With a consistent comparison it succeeds, and knows what that would say of any two items.
   claim if is_consistent(items, compare) {
     succeeds and every a in 0..items.size {

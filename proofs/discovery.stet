@@ -51,3 +51,19 @@ pub proof fn knows_every_pair<T, E>(
     }
   }
 }
+
+// The items that were there before stand to one another as they did.
+spec fn Groups.extends(self, before: Groups) -> Bool {
+  every a in 0..before.group_of.size {
+    every b in 0..before.group_of.size { @is_at_most(a, b) == before.is_at_most(a, b) }
+  }
+}
+
+// The placement has this answer about how the next item stands to an earlier one.
+spec fn Groups.holds(self, placement: Placement, earlier: Size, answer: Comparison) -> Bool {
+  earlier < @group_of.size and placement.knows(@group_of[earlier], answer)
+}
+
+spec fn Groups.holds_answers(self, placement: Placement) -> Bool {
+  every ask(_, _, earlier) returned answer { @holds(placement, earlier, answer) }
+}
