@@ -7,6 +7,7 @@ part proofs/discovery
 
 import ./comparison { Comparison, is_at_most, is_consistent, standing }
 import ./placement { Placement, can_stand }
+import ./possible { Order }
 import ./relation { Relation }
 
 // Comparing the items at these two positions gave an answer that the earlier answers rule out.
@@ -43,6 +44,8 @@ pub fn discover<T, E>(items: [T], compare: fn(T, T) -> Comparison fails E) -> Gr
     earlier < later and ask(first: later, second: earlier) never called
   }
 
+  claim before ask(_, later, earlier) { is_unsettled(later, earlier) }
+
   var groups = Groups {}
   for item in 0..items.size {
     invariant groups.group_of.size == item
@@ -69,6 +72,8 @@ fn Groups.add_item<T, E>(edit self, items: [T], compare: fn(T, T) -> Comparison 
   claim before ask(_, later, earlier) {
     earlier < later and later == old @group_of.size and ask(second: earlier) never called
   }
+
+  claim before ask(_, later, earlier) { (old self).leaves_open(later, earlier) }
 
   claim if succeeds {
     ask never failed and every ask(_, later) returned _ { later == old @group_of.size }
@@ -153,6 +158,8 @@ fn Groups.search<T, E>(
     every ask(_, _, earlier) returned _ { not @may_ask(earlier, placement) }
   }
 
+  claim before ask(_, later, earlier) { @leaves_open_with(old placement, later, earlier) }
+
   decreases run.size
 
   if run.is_empty() { return none }
@@ -187,8 +194,20 @@ fn Groups.settle<T, E>(
     succeeds and placement.is_true(truth, @relation) and result == truth[group]
   }
 
+  claim before ask(_, later, earlier) { @leaves_open_with(old placement, later, earlier) }
+
   (first, second) = (@group_of.size, @leaders[group])
   proof if is_consistent(items, compare) { answers_truly(items, compare, first, second) }
+  proof {
+    could_answer(self, placement, group, :incomparable)
+    could_answer(
+      self,
+      placement,
+      group,
+      if placement.allows(group, :less) { :less } else { :greater },
+    )
+  }
+
   answer = ask(items, first, second, compare)
   if not placement.allows(group, answer) { fail Inconsistent { first, second, answer } }
 
@@ -290,4 +309,15 @@ pub spec fn Groups.is_at_most(self, a: Int, b: Int) -> Bool {
 // The groups agree with every answer so far.
 pub spec fn Groups.has_answers(self) -> Bool {
   every ask(_, a, b) returned answer { b < a < @group_of.size and @compare(a, b) == answer }
+}
+
+// The answers so far don't settle this pair, since it could still be comparable or incomparable.
+pub spec fn is_unsettled(a: Size, b: Size) -> Bool {
+  (any order: Order { is_possible(order) and order.compare(a, b) == :incomparable })
+    and any order: Order { is_possible(order) and order.compare(a, b) != :incomparable }
+}
+
+// A consistent comparison could have this order, and would have given every answer so far.
+spec fn is_possible(order: Order) -> Bool {
+  order.is_consistent() and every ask(_, a, b) returned answer { order.compare(a, b) == answer }
 }

@@ -56,6 +56,9 @@ pub fn sort<T, E>(items: [T], compare: fn(T, T) -> Comparison fails E) -> Poset
     earlier < later and discovery.ask(first: later, second: earlier) never called
   }
 
+  // No pair is compared that the earlier answers settle.
+  claim before discovery.ask(_, later, earlier) { discovery.is_unsettled(later, earlier) }
+
   // Whatever the comparison is, a result agrees with every answer that it gave.
   claim if succeeds {
     every discovery.ask(_, a, b) returned answer {

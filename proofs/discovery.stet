@@ -67,3 +67,94 @@ spec fn Groups.holds(self, placement: Placement, earlier: Size, answer: Comparis
 spec fn Groups.holds_answers(self, placement: Placement) -> Bool {
   every ask(_, _, earlier) returned answer { @holds(placement, earlier, answer) }
 }
+
+// The order has the items so far standing as the groups do.
+spec fn Groups.agrees_with(self, order: Order) -> Bool {
+  every a in 0..@group_of.size {
+    every b in 0..@group_of.size { order.is_at_most(a, b) == @is_at_most(a, b) }
+  }
+}
+
+// The order agrees with the groups, and with all that's settled of the next item.
+spec fn Groups.admits(self, order: Order, placement: Placement) -> Bool {
+  @agrees_with(order) and every item, group in @group_of {
+    if not placement.is_open(group) {
+      order.is_at_most(item, @group_of.size) == placement.lesser.has(group)
+        and order.is_at_most(@group_of.size, item) == placement.greater.has(group)
+    }
+  }
+}
+
+// A helper's claims only see its own calls, so these two say `is_unsettled` in terms of what it
+// was given about the earlier ones.
+spec fn Groups.leaves_open(self, a: Size, b: Size) -> Bool {
+  (any order: Order {
+    is_possible(order) and @agrees_with(order) and order.compare(a, b) == :incomparable
+  })
+    and any order: Order {
+      is_possible(order) and @agrees_with(order) and order.compare(a, b) != :incomparable
+    }
+}
+
+spec fn Groups.leaves_open_with(self, placement: Placement, a: Size, b: Size) -> Bool {
+  (any order: Order {
+    is_possible(order) and @admits(order, placement) and order.compare(a, b) == :incomparable
+  })
+    and any order: Order {
+      is_possible(order) and @admits(order, placement) and order.compare(a, b) != :incomparable
+    }
+}
+
+// Whether `a` is at most `b` if the next item gives this answer about a group, and is incomparable
+// with every group that's then still open.
+spec fn Groups.would_be_at_most(
+  self,
+  placement: Placement,
+  group: Size,
+  answer: Comparison,
+  a: Int,
+  b: Int,
+) -> Bool {
+  next = @group_of.size
+  if a == next and 0 <= b < next {
+    placement.greater.has(@group_of[b])
+      or (answer == :less and group < @leaders.size and @is_at_most(@leaders[group], b))
+  } else if b == next and 0 <= a < next {
+    placement.lesser.has(@group_of[a])
+      or (answer == :greater and group < @leaders.size and @is_at_most(a, @leaders[group]))
+  } else {
+    a == b or @is_at_most(a, b)
+  }
+}
+
+spec fn Groups.order_with(self, placement: Placement, group: Size, answer: Comparison) -> Order {
+  opaque
+
+  claim result.at_most.size == @group_of.size + 1
+  claim every row in result.at_most { row.size == @group_of.size + 1 }
+  claim every a in 0..@group_of.size + 1 {
+    every b in 0..@group_of.size + 1 {
+      result.is_at_most(a, b) == @would_be_at_most(placement, group, answer, a, b)
+    }
+  }
+
+  items = range_list(0, @group_of.size + 1)
+  Order {
+    at_most: items.map(a => items.map(b => @would_be_at_most(placement, group, answer, a, b))),
+  }
+}
+
+proof fn could_answer(groups: Groups, placement: Placement, group: Size, answer: Comparison) {
+  spec order = groups.order_with(placement, group, answer)
+
+  require placement.fits(groups.relation), group < groups.leaders.size, placement.is_open(group)
+  require answer != :equal, placement.allows(group, answer)
+
+  claim order.is_consistent() and groups.admits(order, placement)
+  claim order.compare(groups.group_of.size, groups.leaders[group]) == answer
+
+  prove not placement.lesser.has(group) and not placement.greater.has(group)
+  prove groups.group_of[groups.leaders[group]] == group
+  prove order.is_at_most(groups.group_of.size, groups.leaders[group]) == (answer == :less)
+  prove order.is_at_most(groups.leaders[group], groups.group_of.size) == (answer == :greater)
+}
