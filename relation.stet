@@ -21,9 +21,15 @@ pub fn Relation.new() -> Relation { Relation {} }
 
 pub fn Relation.size(self) -> Size { @below.size }
 
-pub fn Relation.is_less(self, low: Size, high: Size) -> Bool { @below[high].has(low) }
+internal fn Relation.is_less(self, low: Size, high: Size) -> Bool {
+  proved require high < @below.size
 
-pub fn Relation.compare(self, a: Size, b: Size) -> Comparison {
+  @below[high].has(low)
+}
+
+internal fn Relation.compare(self, a: Size, b: Size) -> Comparison {
+  proved require a < @below.size, b < @below.size
+
   Comparison.of(a == b or @is_less(a, b), a == b or @is_less(b, a))
 }
 
