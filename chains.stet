@@ -60,6 +60,12 @@ fn survey(relation: Relation, links: Links) -> Survey {
     invariant is_surveyed(relation, links, reached, movers)
     invariant are_steps(relation, links, steps) and is_union(reached, steps)
     invariant every low in movers { links.moves_at(low, steps, steps.size) }
+
+    // The search only stops at a step that holds no rival.
+    invariant steps.is_empty() or every high in 0..links.down.size {
+      if steps[steps.size - 1].has(high) and links.down[high] is not none { not movers.is_empty() }
+    }
+
     decreases (count_missing(reached, relation.size()), movers.size)
 
     spec reached_before = reached
@@ -69,6 +75,10 @@ fn survey(relation: Relation, links: Links) -> Survey {
     reached.add_all(step)
     proof fewer_missing(reached_before, reached, relation.size())
     movers = step.list().filter_map(high => links.down[high])
+    prove every high in 0..links.down.size {
+      if step.has(high) and links.down[high] is some(rival) { movers.has(rival) }
+    }
+
     steps.push(step)
   }
 

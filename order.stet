@@ -36,6 +36,8 @@ internal fn stable_order(relation: Relation, group_of: [Size]) -> List<Size> {
     invariant is_valid_start(relation, group_of, order)
     decreases group_of.size - order.size
 
+    // An importer's proof that nothing panics needs this step.
+    prove item < group_of.size
     proof pigeonhole_in_range(order, placed => placed, 0, group_of.size)
     spec before = order
     spec blockers_before = blockers
@@ -60,7 +62,10 @@ fn count_blockers(relation: Relation, group_of: [Size]) -> List<Int> {
   claim counts_blockers(relation, group_of, [], result)
 
   var blockers = List.filled(relation.size(), 0)
-  for group in group_of {
+  for counted, group in group_of {
+    // An importer's proof that nothing overflows needs this bound.
+    invariant every count in blockers { count <= counted }
+
     spec before = blockers
     higher = relation.above[group].list()
     for done, next in higher {
@@ -83,7 +88,10 @@ fn release(groups: [Size], members: [List<Size>], edit blockers: List<Int>, edit
   claim never panics
   claim is_released(groups, members, old blockers, blockers, old ready, ready)
 
-  for group in groups {
+  for done, group in groups {
+    // An importer's proof that nothing overflows needs this bound.
+    invariant every count in blockers { count >= -done }
+
     blockers[group] -= 1
     if blockers[group] == 0 { add_each(edit ready, members[group]) }
   }

@@ -110,10 +110,10 @@ spec fn Links.ends_at_bottoms(self, steps: [BitSet], tried: BitSet) -> Bool {
 spec fn Links.chain_count(self) -> Int { @up.count(next => next is none) }
 
 // How many of the numbers before `end` aren't in the set.
-spec fn count_missing(set: BitSet, end: Int) -> Int {
+spec fn count_missing(set: BitSet, end: Size) -> Int {
   claim result >= 0
 
-  if end <= 0 { 0 } else { count_missing(set, end - 1) + Int(not set.has(end - 1)) }
+  if end == 0 { 0 } else { count_missing(set, end - 1) + Int(not set.has(end - 1)) }
 }
 
 proof fn fewer_missing(before: BitSet, after: BitSet, end: Size) {

@@ -1,0 +1,35 @@
+#!/bin/sh
+# Proves a program that relies on this package's claims. That proves them again in the importer's
+# project, for its own types and without proofs/found, so a proof that passes here can fail there.
+# It takes over a minute with a cold cache. Run it from the top folder after changing any proof.
+set -eu
+
+package=$PWD
+project=$(mktemp -d)
+trap 'rm -rf "$project"' EXIT
+cd "$project"
+
+stet new . tool empty > /dev/null
+stet add "$package" local/poset
+
+cat > src/main.stet <<'END'
+import local/poset { Comparison, Cover }
+
+data Frame { width: Int, height: Int }
+
+fn is_within(a: Frame, b: Frame) -> Bool { a.width <= b.width and a.height <= b.height }
+
+fn by_size(a: Frame, b: Frame) -> Comparison { Comparison.of(is_within(a, b), is_within(b, a)) }
+
+fn stack(frames: [Frame]) -> Cover {
+  claim never panics except ["deep recursion"]
+  claim terminates
+  claim succeeds and result.chains.size == result.incomparable.size
+
+  poset.sort(frames, by_size).cover()
+}
+
+fn main() { Console.print("{stack([Frame { width: 2, height: 3 }]).chains}") }
+END
+
+stet prove --thorough
