@@ -145,3 +145,17 @@ test "a comparison's own failure stops the sort" {
     :incomparable
   }) fails Unreadable { item: 5 }
 }
+
+test "nothing more is asked after a failure, whichever question it was" {
+  sets = many_sets(1)[..12]
+  questions = checked_questions(sets)
+  stop = each(0..questions.size)
+  var asked = 0
+  expect poset.sort(sets, (a, b) => {
+    asked += 1
+    if asked > stop { fail Unreadable { item: asked } }
+    by_inclusion(a, b)
+  }) fails Unreadable { item: stop + 1 }
+
+  expect asked == stop + 1
+}
