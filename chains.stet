@@ -37,6 +37,7 @@ pub fn fewest_chains(relation: Relation) -> GroupChains {
 
   var links = greedy_links(relation)
   loop {
+    // The links are valid after every round, and each round joins at least two chains.
     invariant links.fit(relation)
     decreases links.chain_count()
 
@@ -69,7 +70,6 @@ fn survey(relation: Relation, links: Links) -> Survey {
     decreases (count_missing(reached, relation.size()), movers.size)
 
     spec reached_before = reached
-    spec steps_before = steps
     var step = all_above(relation, movers)
     step.remove_all(reached)
     reached.add_all(step)
@@ -212,10 +212,6 @@ fn Links.link_up(edit self, relation: Relation, top: Size, steps: [BitSet], edit
       @is_searched(relation, steps, tried, path)
     }
 
-    invariant every high: Int {
-      if (old tried).has(high) { tried.has(high) }
-    }
-
     decreases (count_missing(tried, @up.size), path.size)
 
     // The survey has a step after each one that holds a rival, so the path can't outrun the steps.
@@ -272,7 +268,6 @@ fn Links.shift_links(edit self, path: [Size], bottom: Size, relation: ProofOnly<
     invariant every earlier in 1..at { @up[path[earlier]] == (old @up)[path[earlier]] }
     invariant @chain_count() == (old self).chain_count()
     invariant (@up[path[0]] is none) == ((old @up)[path[0]] is none)
-    invariant at > 0 or (old @up)[path[0]] is not none
     invariant high == bottom or (old @down)[high] is not none
     invariant every group in 0..@down.size {
       if group != bottom and (old @down)[group] is none { @down[group] is none }

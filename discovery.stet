@@ -49,7 +49,6 @@ pub fn discover<T, E>(items: [T], compare: fn(T, T) -> Comparison fails E) -> Gr
   var groups = Groups {}
   for item in 0..items.size {
     invariant groups.group_of.size == item
-    invariant ask never failed and every ask(_, later) returned _ { later < item }
     invariant groups.has_answers()
 
     // The items so far are fully worked out before the next one is looked at.
@@ -197,15 +196,11 @@ fn Groups.settle<T, E>(
   claim before ask(_, later, earlier) { @leaves_open_with(old placement, later, earlier) }
 
   (first, second) = (@group_of.size, @leaders[group])
-  proof if is_consistent(items, compare) { answers_truly(items, compare, first, second) }
+  spec comparable: Comparison = if placement.allows(group, :less) { :less } else { :greater }
   proof {
+    if is_consistent(items, compare) { answers_truly(items, compare, first, second) }
     could_answer(self, placement, group, :incomparable)
-    could_answer(
-      self,
-      placement,
-      group,
-      if placement.allows(group, :less) { :less } else { :greater },
-    )
+    could_answer(self, placement, group, comparable)
   }
 
   answer = ask(items, first, second, compare)

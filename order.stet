@@ -44,10 +44,7 @@ internal fn stable_order(relation: Relation, group_of: [Size]) -> List<Size> {
     ready.remove(item)
     order.push(item)
     release(relation.above[group_of[item]].list(), members, edit blockers, edit ready)
-    proof {
-      placing_unblocks(relation, group_of, before, item, blockers_before, blockers)
-      zero_means_free(relation, group_of, order, blockers)
-    }
+    proof placing_unblocks(relation, group_of, before, item, blockers_before, blockers)
   }
 
   proof nothing_is_left(relation, group_of, order)

@@ -64,14 +64,6 @@ spec fn is_released(
     }
 }
 
-proof fn zero_means_free(relation: Relation, group_of: [Size], placed: [Size], blockers: [Int]) {
-  require are_groups(relation, group_of), counts_blockers(relation, group_of, placed, blockers)
-  claim every item in 0..group_of.size {
-    is_free(relation, group_of, placed, item)
-      == (not is_among(placed, item) and blockers[group_of[item]] == 0)
-  }
-}
-
 proof fn one_fewer(
   relation: Relation,
   group_of: [Size],
