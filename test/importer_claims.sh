@@ -1,7 +1,6 @@
 #!/bin/sh
 # Proves a program that relies on this package's claims. That proves them again in the importer's
 # project, for its own types and without proofs/found, so a proof that passes here can fail there.
-# It takes over a minute with a cold cache. Run it from the top folder after changing any proof.
 set -eu
 
 package=$PWD
