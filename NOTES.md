@@ -7,7 +7,7 @@
 ## Rules that must always hold
 1. Every item appears exactly once in the order, once in the layers and once in the chains.
 2. With a consistent comparison, no item comes before one that is less than it, and otherwise the order follows the input.
-3. No pair is compared twice, either way round, and no pair is compared if the earlier answers settle it.
+3. No pair is compared twice, either way round, and no pair is compared if the earlier answers settle it. A result agrees with every answer that was given.
 4. With a consistent comparison, whatever is inferred is what the comparison would have said.
 5. Every chain ascends, the items of the incomparable set are mutually incomparable, and there are as many chains as items in that set.
 6. An item's layer is the first one above everything less than it, and its neighbors are exactly the items with nothing in between.

@@ -59,17 +59,32 @@ With a consistent comparison that depends only on its two items:
 - `sort` doesn't fail, and `compare` gives that comparison's answer for every two items, including those that were skipped.
 - No item comes before one that the comparison calls less.
 
-With any comparison, where "less" is what the result's `compare` says:
-- No pair is compared twice, either way round, and no item is compared with itself.
-- The order has every item once, and each place goes to the earliest item with nothing less than it left to place.
-- The layers have every item once. Whatever is less than an item is in a lower layer, and above the first layer, each item has something less in the layer just below.
-- An item's neighbors are exactly those with nothing in between.
-- The chains have every item once, and each ascends. The incomparable items are mutually incomparable, and are as many as the chains. No other chains are fewer, and no other such set is larger.
+With any comparison, about what's asked:
+- No pair is compared twice, either way round. The first argument is always the later item of the input, so no item is compared with itself.
+- No pair is compared that the earlier answers settle. Before each question, there are two consistent orders that give every answer so far and differ on that pair.
+- If `sort` returns a result, that agrees with every answer that the comparison gave.
 
-`sort` is generic, so its proofs are checked for the comparisons that this project passes it. One of those is an arbitrary table of answers (proved.stet). The proofs are about calls that return.
+With any comparison, about the result, where "less" and "equal" are what its `compare` says:
+- The order has every item once, and each place goes to the earliest item with nothing less than it left to place.
+- The layers have every item once. None is empty, and each is in the input's order. Whatever is less than an item is in a lower layer, and above the first layer, each item has something less in the layer just below.
+- An item's neighbors are exactly those with nothing in between.
+- The chains have every item once, and each ascends. The incomparable items are mutually incomparable, and are one from each chain, in the chains' order. No other chains are fewer, and no other such set is larger.
+- Equal items share a layer, a chain and their neighbors, and aren't each other's neighbors. They keep the input's order, in the order and in their chain, and only the first of them can be in the incomparable set.
+
+And nothing panics or hangs: not `sort`, whatever the comparison answers and whenever it fails, nor any call on the result that's given an item's position.
+
+### Where the proofs stop
+- `sort` is generic, so its proofs are checked for the comparisons that this project passes it. One of those is an arbitrary table of answers and failures (proved.stet), and that's the one for which it's proved not to panic or hang. No pair is asked twice, so any comparison's answers fit such a table.
+- Your comparison can still panic or hang by itself, and memory can run out. So could the stack, though the one recursion halves a list at each level.
+- That a call ends says nothing of how long it takes.
+- The claims about what's asked are on one private function, `ask`. A rule in proved.stet shows that the comparison is only called there, once for each call.
+- The claims of Stet's `bitset` package and standard library are assumed.
+
+`stet add` still reports 45 unproved guards and 4 loops that may not terminate, since it doesn't look at claims. Those are the ones that the claims rule out, and the guards stay in the program as checks. `stet prove deps` proves all of the claims in your project, and test/importer_claims.sh shows how to rely on them in your own.
 
 ## What's only tested
-- That no comparison makes it panic or hang. Indexes that aren't proved safe are checked at run time, as are the positions that you pass in.
-- That no pair is asked which the earlier answers settle. That's tried on every order of up to four items, with limits on the count for larger ones.
-- That an inconsistent comparison gets `Inconsistent`, or a result that agrees with every answer that it gave.
-- That no layer is empty, that a layer's items and a chain's equal items keep the input's order, and which item of the incomparable set goes with which chain.
+- That `sort` fails with `Inconsistent` just when an answer contradicts the earlier ones, and names that answer. Every question is checked against a plain model, for up to 80 items.
+- That `sort` stops at the comparison's first failure, and fails with it.
+- How few comparisons it takes, beyond asking nothing that's settled. There are limits for a few shapes of order, and for 5,000 boxes.
+- That a position past the last item panics. That's checked at run time on every call.
+- That another project can add the package, get the output that the example above shows, and prove claims that rest on the package's.
