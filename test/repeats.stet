@@ -1,13 +1,60 @@
-// Sorts millions of items that are all equal, which should take time in proportion to their number.
+// Sorts millions of items of only a few kinds. However they're ordered and arranged, each call
+// should take time in proportion to the items that it's given and the positions that it returns.
 
-import poset
+import poset { Comparison, Poset }
+import random
 import tasks
 
-fn main() {
-  items = List.filled(4_000_000, 0)
+const item_count = 3_000_000
 
-  // This is over ten times what it should take.
-  tasks.isolated(limits: tasks.Limits { cpu: :total(10s) }, () => {
-    _ = poset.sort(items, (_, _) => :equal)
-  })
+// Each list should take under a tenth of this. A call that grows with the square of the items takes
+// several times as much, even if it goes through them 64 at a time.
+const cpu_limit = 10s
+
+type Arrangement = shuffled | lowest_first | highest_first | mostly_lowest | mostly_highest
+
+// An item is a set, held as the bits of a number.
+fn by_inclusion(a: Int, b: Int) -> Comparison { Comparison.of(a & b == a, a & b == b) }
+
+// `kinds` has each kind after those that are less than it.
+fn arranged(kinds: [Int], arrangement: Arrangement) -> List<Int> {
+  var rng = random.new(1)
+  in_blocks = List.filled_by(item_count, at => kinds[at * kinds.size / item_count])
+  match arrangement {
+    :shuffled => List.filled_by(item_count, _ => kinds[rng.below(kinds.size)])
+    :lowest_first => in_blocks
+    :highest_first => in_blocks.reversed()
+    :mostly_lowest => List.filled(item_count, kinds[0]) + kinds
+    :mostly_highest => List.filled(item_count, kinds[kinds.size - 1]) + kinds
+  }
+}
+
+// Asks about one item after another, until the calls and their answers add up to the items.
+fn list_neighbors(found: Poset) {
+  var work = 0
+  for item in 0..found.size() {
+    work += 1 + found.just_above(item).size + found.just_below(item).size
+    if work >= found.size() { return }
+  }
+}
+
+fn make_every_call(items: [Int]) {
+  found = poset.sort(items, by_inclusion)
+  _ = found.layers()
+  _ = found.cover()
+  list_neighbors(found)
+}
+
+fn main() {
+  limits = tasks.Limits { cpu: :total(cpu_limit) }
+
+  // One kind, a chain, three that are incomparable, and a diamond.
+  orders: List<List<Int>> = [[0], [0, 1, 3], [1, 2, 4], [0, 1, 2, 3]]
+  for kinds in orders {
+    for arrangement in Arrangement.all {
+      Console.print("{kinds}, {arrangement.name}")
+      items = arranged(kinds, arrangement)
+      tasks.isolated(limits: limits, () => make_every_call(items))
+    }
+  }
 }
