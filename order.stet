@@ -26,13 +26,17 @@ internal fn stable_order(relation: Relation, group_of: [Size]) -> List<Size> {
     if blockers[group] == 0 { ready.add(item) }
   }
 
-  while ready.first_from(0) is some(item) {
+  // No item before `start` is ready. It only goes back when a group is freed, so the items are
+  // searched once for each group, and not once for each place.
+  var start: Size = 0
+  while ready.first_from(start) is some(item) {
     // A group's blockers are the lesser items that are still to be placed.
     invariant counts_blockers(relation, group_of, order, blockers)
     invariant every other: Int {
       ready.has(other) == is_free(relation, group_of, order, other)
     }
 
+    invariant every earlier in 0..start { not ready.has(earlier) }
     invariant is_valid_start(relation, group_of, order)
     decreases group_of.size - order.size
 
@@ -43,7 +47,8 @@ internal fn stable_order(relation: Relation, group_of: [Size]) -> List<Size> {
     spec blockers_before = blockers
     ready.remove(item)
     order.push(item)
-    release(relation.above[group_of[item]].list(), members, edit blockers, edit ready)
+    has_freed = release(relation.above[group_of[item]].list(), members, edit blockers, edit ready)
+    start = if has_freed { 0 } else { item }
     proof placing_unblocks(relation, group_of, before, item, blockers_before, blockers)
   }
 
@@ -78,20 +83,33 @@ fn count_blockers(relation: Relation, group_of: [Size]) -> List<Int> {
 }
 
 // Takes one blocker from each of these groups, and readies the members of those that have no more.
-fn release(groups: [Size], members: [List<Size>], edit blockers: List<Int>, edit ready: BitSet) {
+// Returns whether there were any such groups.
+fn release(
+  groups: [Size],
+  members: [List<Size>],
+  edit blockers: List<Int>,
+  edit ready: BitSet,
+) -> Bool {
   proved require members.size == blockers.size, every group in groups { group < blockers.size }
   proved require every at in 1..groups.size { groups[at - 1] < groups[at] }
   proved require every count in blockers { count >= 0 }
   claim never panics
   claim is_released(groups, members, old blockers, blockers, old ready, ready)
+  claim result or identical(ready, old ready)
 
+  var has_freed = false
   for done, group in groups {
     // An importer's proof that nothing overflows needs this bound.
     invariant every count in blockers { count >= -done }
 
     blockers[group] -= 1
-    if blockers[group] == 0 { add_each(edit ready, members[group]) }
+    if blockers[group] == 0 {
+      add_each(edit ready, members[group])
+      has_freed = true
+    }
   }
+
+  has_freed
 }
 
 fn add_each(edit set: BitSet, numbers: [Size]) {
