@@ -54,6 +54,8 @@ Comparisons are skipped whenever the earlier answers settle them. These are for 
 
 It keeps a table of every two different items, so it suits up to some tens of thousands of those. Memory grows with their square, to about 40 MB for 10,000 and 700 MB for 40,000. Time grows with their square too, and nearer their cube if most pairs have to be compared: two wide layers of 40,000 items take about three minutes.
 
+Equal items share a row of that table, so there can be millions of them. `sort` then takes time in proportion to all the items times the different ones: a million items of 1,000 kinds take about 4 s. Asking for an item's neighbors takes time for each different item, and for each neighbor that it lists.
+
 ## What's proved
 With a consistent comparison that depends only on its two items:
 - `sort` doesn't fail, and `compare` gives that comparison's answer for every two items, including those that were skipped.
@@ -86,5 +88,6 @@ And nothing panics or hangs: not `sort`, whatever the comparison answers and whe
 - That `sort` fails with `Inconsistent` just when an answer contradicts the earlier ones, and names that answer. Every question is checked against a plain model, for up to 80 items.
 - That `sort` stops at the comparison's first failure, and fails with it.
 - How few comparisons it takes, beyond asking nothing that's settled. There are limits for a few shapes of order, and for 5,000 boxes.
+- That repeats stay cheap. Three million items of up to four kinds have a limit on their time.
 - That a position past the last item panics. That's checked at run time on every call.
 - That another project can add the package, get the output that the example above shows, and prove claims that rest on the package's.

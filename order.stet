@@ -3,20 +3,23 @@
 part proofs/order
 
 import bitset { BitSet }
-import ./buckets { are_buckets, positions_by_label }
+import ./buckets { are_buckets }
 import ./relation { Relation, lists_each_once }
 
-// Returns every item, given each one's group. Each place goes to the earliest item that has no
-// lesser one left to place.
-internal fn stable_order(relation: Relation, group_of: [Size]) -> List<Size> {
-  proved require are_groups(relation, group_of)
+// Returns every item, given each one's group and each group's members. Each place goes to the
+// earliest item that has no lesser one left to place.
+internal fn stable_order(
+  relation: Relation,
+  group_of: [Size],
+  members: [List<Size>],
+) -> List<Size> {
+  proved require are_groups(relation, group_of), are_members(relation, group_of, members)
   claim never panics
   claim terminates
   claim result.size == group_of.size and lists_each_once(result, group_of.size)
   claim every place, item in result { is_first_free(relation, group_of, result[..place], item) }
   claim puts_lesser_first(relation, group_of, result)
 
-  members = positions_by_label(group_of, relation.size())
   var blockers = count_blockers(relation, group_of), ready = BitSet.new(), order = List<Size>()
   for item, group in group_of {
     invariant every other: Int {
@@ -122,6 +125,10 @@ fn add_each(edit set: BitSet, numbers: [Size]) {
 
 pub spec fn are_groups(relation: Relation, group_of: [Size]) -> Bool {
   every group in group_of { group < relation.below.size }
+}
+
+pub spec fn are_members(relation: Relation, group_of: [Size], members: [List<Size>]) -> Bool {
+  members.size == relation.below.size and are_buckets(members, group_of, group_of.size)
 }
 
 // Unlike `has`, this takes any number that a proof can make, as an importer's proofs need it to.

@@ -14,7 +14,7 @@ import ./comparison { is_consistent }
 import ./discovery { Groups }
 import ./layers { layer_numbers }
 import ./neighbors { are_neighbors, groups_just_above, groups_just_below }
-import ./order { is_first_free, puts_lesser_first, stable_order }
+import ./order { are_members, is_first_free, puts_lesser_first, stable_order }
 import ./relation { lists_each_once }
 
 pub type Comparison = comparison.Comparison
@@ -27,7 +27,9 @@ pub type Poset {
   // the input that can have it, so input that's already in order stays as it is.
   pub readonly order: List<Size>,
   groups: Groups,
+  members: List<List<Size>>,  // Each group's items.
 }
+  claim are_members(@groups.relation, @groups.group_of, @members)
   claim @order.size == @groups.group_of.size and lists_each_once(@order, @groups.group_of.size)
   claim puts_lesser_first(@groups.relation, @groups.group_of, @order)
   claim every place, item in @order {
@@ -87,7 +89,8 @@ pub fn sort<T, E>(items: [T], compare: fn(T, T) -> Comparison fails E) -> Poset
 
   groups = discovery.discover(items, compare)
   proof if is_consistent(items, compare) { discovery.knows_every_pair(groups, items, compare) }
-  Poset { order: stable_order(groups.relation, groups.group_of), groups }
+  members = positions_by_label(groups.group_of, groups.relation.size())
+  Poset { order: stable_order(groups.relation, groups.group_of, members), groups, members }
 }
 
 // The number of items.
@@ -136,6 +139,10 @@ pub fn Poset.layers(self) -> List<List<Size>> {
   count = if layer_of.max() is some(highest) { highest + 1 } else { 0 }
   layers = positions_by_label(@groups.group_of.map(group => layer_of[group]), count)
   prove every group, leader in @groups.leaders { layers[layer_of[group]].has(leader) }
+  prove every j in 0..layers.size {
+    any group in 0..layer_of.size { layer_of[group] == j }
+  }
+
   prove every j in 1..layers.size {
     every b in layers[j] {
       any low in 0..layer_of.size {
@@ -199,12 +206,17 @@ fn Poset.items_in(self, chosen: BitSet) -> List<Size> {
   claim @is_in_input_order(result)
 
   var items = List<Size>()
-  for item, group in @groups.group_of {
-    invariant every found in items { found < item }
+  for group, members in @members {
+    invariant every item, its_group in @groups.group_of {
+      items.has(item) == (its_group < group and chosen.has(its_group))
+    }
 
-    if chosen.has(group) { items.push(item) }
+    invariant (every item in items { item < @size() }) and items.all_distinct(item => item)
+
+    if chosen.has(group) { items.extend(members) }
   }
 
+  items.sort_by_int(item => item)
   items
 }
 
