@@ -62,6 +62,22 @@ pub spec fn is_at_most<T, E>(
       and answer is :less | :equal)
 }
 
+// The comparison gives this answer for the items at positions `a` and `b`, taken in that order.
+pub spec fn says<T, E>(
+  items: [T],
+  compare: fn(T, T) -> Comparison fails E,
+  a: Int,
+  b: Int,
+  answer: Comparison,
+) -> Bool {
+  opaque
+
+  0 <= a < items.size
+    and 0 <= b < items.size
+    and compare(items[a], items[b]) returns given
+    and given == answer
+}
+
 // How the item at position `a` stands to the one at `b`.
 pub spec fn standing<T, E>(
   items: [T],

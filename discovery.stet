@@ -5,7 +5,7 @@
 
 part proofs/discovery
 
-import ./comparison { Comparison, is_at_most, is_consistent, standing }
+import ./comparison { Comparison, is_at_most, is_consistent, says, standing }
 import ./placement { Placement, can_stand }
 import ./possible { Order }
 import ./relation { Relation }
@@ -38,6 +38,9 @@ pub fn discover<T, E>(items: [T], compare: fn(T, T) -> Comparison fails E) -> Gr
   claim if succeeds { result.group_of.size == items.size }
   claim if is_consistent(items, compare) { succeeds and result.follows(items, compare) }
   claim if succeeds { result.has_answers() }
+  claim if succeeds {
+    every ask(_, a, b) returned answer { says(items, compare, a, b, answer) }
+  }
 
   // An item is only ever compared with an earlier one, and no pair is compared twice.
   claim before ask(_, later, earlier) {
@@ -50,6 +53,7 @@ pub fn discover<T, E>(items: [T], compare: fn(T, T) -> Comparison fails E) -> Gr
   for item in 0..items.size {
     invariant groups.group_of.size == item
     invariant groups.has_answers()
+    invariant every ask(_, a, b) returned answer { says(items, compare, a, b, answer) }
 
     // The items so far are fully worked out before the next one is looked at.
     invariant if is_consistent(items, compare) { groups.follows(items, compare) }
@@ -67,6 +71,10 @@ fn Groups.add_item<T, E>(edit self, items: [T], compare: fn(T, T) -> Comparison 
   proved require @group_of.size < items.size
   claim if succeeds { @group_of.size == old @group_of.size + 1 }
   claim if succeeds { @has_answers() and @extends(old self) }
+  claim if succeeds {
+    every ask(_, a, b) returned answer { says(items, compare, a, b, answer) }
+  }
+
   claim if was_right { succeeds and @follows(items, compare) }
   claim before ask(_, later, earlier) {
     earlier < later and later == old @group_of.size and ask(second: earlier) never called
@@ -87,6 +95,7 @@ fn Groups.add_item<T, E>(edit self, items: [T], compare: fn(T, T) -> Comparison 
     }
 
     invariant @holds_answers(placement)
+    invariant every ask(_, a, b) returned answer { says(items, compare, a, b, answer) }
     invariant if was_right { placement.is_true(truth, @relation) }
     invariant every earlier in 0..done {
       every group in @runs[earlier] { not placement.is_open(group) }
@@ -126,6 +135,10 @@ fn Groups.search<T, E>(
   claim placement.fits(@relation)
   claim if succeeds and result is some(group) { group < @leaders.size }
   claim placement.keeps(old placement)
+  claim if succeeds {
+    every ask(_, a, b) returned answer { says(items, compare, a, b, answer) }
+  }
+
   claim if succeeds and result is none { @holds_answers(placement) }
   claim if succeeds and result is some(group) {
     placement.allows(group, :equal) and every ask(_, _, earlier) returned answer {
@@ -225,6 +238,7 @@ fn ask<T, E>(
   compare: fn(T, T) -> Comparison fails E,
 ) -> Comparison {
   claim if compare(items[first], items[second]) returns answer { succeeds and result == answer }
+  claim if succeeds { says(items, compare, first, second, result) }
 
   compare(items[first], items[second])
 }

@@ -10,7 +10,7 @@ part proofs/poset
 import bitset { BitSet }
 import ./buckets { are_buckets, is_partition, positions_by_label }
 import ./chains { GroupChains, fewest_chains }
-import ./comparison { is_consistent }
+import ./comparison { is_consistent, says }
 import ./discovery { Groups }
 import ./layers { layer_numbers }
 import ./neighbors { are_neighbors, groups_just_above, groups_just_below }
@@ -66,6 +66,11 @@ pub fn sort<T, E>(items: [T], compare: fn(T, T) -> Comparison fails E) -> Poset
     every discovery.ask(_, a, b) returned answer {
       b < a < items.size and result.compare(a, b) == answer
     }
+  }
+
+  // Every answer is the comparison's own, so none is for a swapped pair or stands in for a failure.
+  claim if succeeds {
+    every discovery.ask(_, a, b) returned answer { says(items, compare, a, b, answer) }
   }
 
   // With a consistent comparison it succeeds, and knows what that would say of any two items.
