@@ -64,7 +64,7 @@ With a consistent comparison that depends only on its two items:
 With any comparison, about what's asked:
 - No pair is compared twice, either way round. The first argument is always the later item of the input, so no item is compared with itself.
 - No pair is compared that the earlier answers settle. Before each question, there are two consistent orders that give every answer so far and differ on that pair.
-- If `sort` returns a result, that agrees with every answer that the comparison gave.
+- If `sort` returns a result, the comparison never failed, and the result agrees with every answer that it gave.
 
 With any comparison, about the result, where "less" and "equal" are what its `compare` says:
 - The order has every item once, and each place goes to the earliest item with nothing less than it left to place.
@@ -79,7 +79,7 @@ And nothing panics or hangs: not `sort`, whatever the comparison answers and whe
 - `sort` is generic, so its proofs are checked for the comparisons that this project passes it. One of those is an arbitrary table of answers and failures (proved.stet), and that's the one for which it's proved not to panic or hang. No pair is asked twice, so any comparison's answers fit such a table.
 - Your comparison can still panic or hang by itself, and memory can run out. So could the stack, though the one recursion halves a list at each level.
 - That a call ends says nothing of how long it takes.
-- The claims about what's asked are on one private function, `ask`. A rule in proved.stet shows that the comparison is only called there, once for each call, and `sort` claims that each answer from there is the comparison's own, for those two items in that order.
+- The claims about what's asked are on one private function, `ask`. A rule in proved.stet shows that the comparison is only called there, once for each call, and `sort` claims that each answer from there is the comparison's own, for those two items in that order. That last claim is about the calls of `sort` that return a result.
 - The claims of Stet's `bitset` package and standard library are assumed.
 
 `stet add` still reports 45 unproved guards and 4 loops that may not terminate, since it doesn't look at claims. Those are the ones that the claims rule out, and the guards stay in the program as checks. `stet prove deps` proves all of the claims in your project, and test/importer_claims.sh shows how to rely on them in your own.

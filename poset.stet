@@ -73,6 +73,9 @@ pub fn sort<T, E>(items: [T], compare: fn(T, T) -> Comparison fails E) -> Poset
     every discovery.ask(_, a, b) returned answer { says(items, compare, a, b, answer) }
   }
 
+  // Once the comparison has failed, there's no result.
+  claim if succeeds { discovery.ask never failed }
+
   // With a consistent comparison it succeeds, and knows what that would say of any two items.
   claim if is_consistent(items, compare) {
     succeeds and every a in 0..items.size {
