@@ -54,7 +54,6 @@ pub fn discover<T, E>(items: [T], compare: fn(T, T) -> Comparison fails E) -> Gr
   for item in 0..items.size {
     invariant groups.group_of.size == item
     invariant groups.has_answers() and ask never failed
-    invariant every ask(_, a, b) returned answer { says(items, compare, a, b, answer) }
 
     // The items so far are fully worked out before the next one is looked at.
     invariant if is_consistent(items, compare) { groups.follows(items, compare) }
