@@ -12,9 +12,11 @@
 5. Every chain ascends, the items of the incomparable set are mutually incomparable, and there are as many chains as items in that set.
 6. An item's layer is the first one above everything less than it, and its neighbors are exactly the items with nothing in between.
 7. No comparison, however wrong, makes the package panic or hang.
+8. Repeating the same few items only adds time in proportion to the repeats, and to the positions that a call returns.
 
 ## Other rules
 - Equal items keep the input's order, but aren't pulled together in the order.
 - Equal items share a layer, a chain and their neighbors, and aren't each other's neighbors. Only the first of them can be in the incomparable set.
+- An item is always `:equal` to itself, even if the comparison wouldn't say so, as with a NaN. That's never asked.
 - The comparison's first argument is always the item that's later in the input.
 - Asking about a position that isn't an item's is the caller's mistake, and panics.

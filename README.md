@@ -7,7 +7,7 @@ Add this folder to your project with `stet add DIR local/poset`, and then:
 ```stet
 import local/poset { Comparison }
 
-// One number is less than another if it divides it.
+// One positive number is less than another if it divides it.
 fn by_divisibility(a: Int, b: Int) -> Comparison { Comparison.of(b % a == 0, a % b == 0) }
 
 fn main() {
@@ -51,6 +51,8 @@ Comparisons are skipped whenever the earlier answers settle them. These are for 
 | Only 27 different boxes | 78,256 | under 0.1 s | under 0.1 s |
 | Two wide layers | 28,369,928 | 3.1 s | under 0.1 s |
 | All incomparable | 49,995,000 | 0.7 s | under 0.1 s |
+
+Items are placed one at a time, so the count also depends on the input's order. A binary tree of 10,000 items takes about 430,000 comparisons from the root down, 2.4 million if it's shuffled, and 44 million from the leaves up.
 
 It keeps a table of every two different items, so it suits up to some tens of thousands of those. Memory grows with their square, to about 40 MB for 10,000 and 700 MB for 40,000. Time grows with their square too, and nearer their cube if most pairs have to be compared: two wide layers of 40,000 items take about three minutes.
 
