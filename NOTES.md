@@ -1,22 +1,31 @@
 # Notes
 
 ## Open questions
-- **What should an inconsistent comparison get?** SPEC.md only makes promises for a consistent one. For now `sort` fails with `Inconsistent` when an answer contradicts the earlier ones. It can't notice a contradiction in a pair that it skipped, and then returns a result that agrees with every answer that it was given.
-- **What does "follows the input where it is free to" mean when items compete?** For now each place goes to the earliest item of the input that has nothing less than it left to place. So `[big, other, small]` becomes `[other, small, big]`, and not `[small, big, other]`.
+None.
 
 ## Rules that must always hold
+These hold of a changed result as they do of a fresh one, and the input is then the current list.
+
 1. Every item appears exactly once in the order, once in the layers and once in the chains.
-2. With a consistent comparison, no item comes before one that is less than it, and otherwise the order follows the input.
-3. No pair is compared twice, either way round, and no pair is compared if the earlier answers settle it. A result agrees with every answer that was given.
+2. With a consistent comparison, no item comes before one that is less than it. Each place goes to the earliest item that's free to take it, so `[big, other, small]` becomes `[other, small, big]`.
+3. Across a sort and every successful change, no pair is compared twice, either way round, and no pair is compared if the earlier answers settle it. A result agrees with every answer that was given about its items.
 4. With a consistent comparison, whatever is inferred is what the comparison would have said.
 5. Every chain ascends, the items of the incomparable set are mutually incomparable, and there are as many chains as items in that set.
 6. An item's layer is the first one above everything less than it, and its neighbors are exactly the items with nothing in between.
-7. No comparison, however wrong, makes the package panic or hang.
-8. Repeating the same few items only adds time in proportion to the repeats, and to the positions that a call returns.
+7. No comparison, however wrong, makes the package panic or hang. A contradiction that's seen is a failure, and one in a skipped pair goes unnoticed.
+8. Repeating the same few items only adds time to a call in proportion to the repeats, and to the positions that it returns.
+9. With a consistent comparison, after any additions and removals, the order, layers, neighbors and standing of every pair are exactly those of a fresh sort of the current list. The chains and the incomparable set may differ from a fresh sort's, but are as many.
+10. Adding only compares pairs with a new item. Sorting part of a list and adding the rest takes no more comparisons than sorting it whole.
+11. An addition that fails leaves every answer of the result as it was. None of its items is added, and its answers are forgotten.
+12. Removing makes no comparisons, and what was learned through a removed item stays known. A removed item is never given to the comparison again.
+13. The caller's list never slips out of step with the positions unnoticed: a list of the wrong length panics.
+14. Time, memory and comparisons follow the items that are there now, and not how many have come and gone. Among 10,000 random boxes, changing one and reading the order takes under a quarter of the time of a fresh sort, and changing a hundred takes under half.
 
 ## Other rules
 - Equal items keep the input's order, but aren't pulled together in the order.
 - Equal items share a layer, a chain and their neighbors, and aren't each other's neighbors. Only the first of them can be in the incomparable set.
 - An item is always `:equal` to itself, even if the comparison wouldn't say so, as with a NaN. That's never asked.
 - The comparison's first argument is always the item that's later in the input.
-- Asking about a position that isn't an item's is the caller's mistake, and panics.
+- Asking about a position that isn't an item's, or removing one, is the caller's mistake, and panics.
+- Adding or removing nothing changes nothing, though a list of the wrong length still panics.
+- An item that's removed and added back is a new item, and is compared afresh.
