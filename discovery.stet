@@ -33,10 +33,20 @@ pub type Groups {
   claim every item, group in @group_of { @leaders[group] <= item }
   claim every group in 0..@leaders.size { is_in_a_run(@runs, group) }
 
-// Groups the items, and finds the order among the groups.
-pub fn discover<T, E>(items: [T], compare: fn(T, T) -> Comparison fails E) -> Groups {
+pub fn Groups.new() -> Groups { Groups {} }
+
+// Groups the items, and finds the order among the groups, given what's `known` of the first items.
+// It works on a copy of that, so a failure leaves nothing to undo.
+internal fn discover<T, E>(
+  known: Groups,
+  items: [T],
+  compare: fn(T, T) -> Comparison fails E,
+) -> Groups {
+  spec was_right = is_consistent(items, compare) and known.follows(items, compare)
+
+  proved require known.group_of.size <= items.size
   claim if succeeds { result.group_of.size == items.size }
-  claim if is_consistent(items, compare) { succeeds and result.follows(items, compare) }
+  claim if was_right { succeeds and result.follows(items, compare) }
   claim if succeeds { result.has_answers() }
   claim if succeeds {
     every ask(_, a, b) returned answer { says(items, compare, a, b, answer) }
@@ -50,13 +60,13 @@ pub fn discover<T, E>(items: [T], compare: fn(T, T) -> Comparison fails E) -> Gr
   claim before ask(_, later, earlier) { is_unsettled(later, earlier) }
   claim if succeeds { ask never failed }
 
-  var groups = Groups {}
-  for item in 0..items.size {
+  var groups = copy known
+  for item in known.group_of.size..items.size {
     invariant groups.group_of.size == item
     invariant groups.has_answers() and ask never failed
 
     // The items so far are fully worked out before the next one is looked at.
-    invariant if is_consistent(items, compare) { groups.follows(items, compare) }
+    invariant if was_right { groups.follows(items, compare) }
 
     groups.add_item(items, compare)
   }

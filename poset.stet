@@ -95,8 +95,37 @@ pub fn sort<T, E>(items: [T], compare: fn(T, T) -> Comparison fails E) -> Poset
     }
   }
 
-  groups = discovery.discover(items, compare)
+  groups = discovery.discover(Groups.new(), items, compare)
   proof if is_consistent(items, compare) { discovery.knows_every_pair(groups, items, compare) }
+  Poset.of(groups)
+}
+
+// Puts the `added` items at the end of `items`, and sorts them into the result. `items` has to be
+// the list that the result is for, and `compare` the comparison that it was sorted by. Only pairs
+// with a new item are compared, and none that the earlier answers settle.
+//
+// It fails as `sort` does, naming positions in the lengthened list. The result and `items` are then
+// as they were.
+pub fn Poset.add<T, E>(
+  edit self,
+  edit items: List<T>,
+  take added: List<T>,
+  compare: fn(T, T) -> Comparison fails E,
+) fails E | Inconsistent {
+  require items.size == @size()
+
+  if added.is_empty() { return }
+
+  items.append(added)
+  groups = discovery.discover(@groups, items, compare) catch failure {
+    items.truncate(@size())
+    fail failure
+  }
+
+  self = Poset.of(groups)
+}
+
+fn Poset.of(take groups: Groups) -> Poset {
   members = positions_by_label(groups.group_of, groups.relation.size())
   Poset { order: stable_order(groups.relation, groups.group_of, members), groups, members }
 }

@@ -1,6 +1,8 @@
 import poset { Comparison, Cover }
 import random
-import ./samples { SmallSet, by_inclusion, every_order, many_sets, positions, sorted, sparse_order }
+import ./samples {
+  SmallSet, check_cover_of, every_order, many_sets, positions, sorted, sparse_order,
+}
 
 expect sorted([]).cover() == Cover { chains: [], incomparable: [] }
 
@@ -16,30 +18,7 @@ test "the subsets of eight things need as many chains as there are subsets of fo
   expect sorted(positions(256).map(set => Int(set))).cover().chains.size == 70
 }
 
-// Valid chains and a valid set of the same size are both best, so no search is needed to check
-// them.
-fn check_cover(sets: [Int]) {
-  Cover { chains, incomparable } = sorted(sets).cover()
-  expect chains.flat_map(chain => chain).sorted() == positions(sets.size)
-  expect chains.size == incomparable.size
-
-  for number, chain in chains {
-    expect chain.has(incomparable[number])
-    expect sets.find(sets[incomparable[number]]) == incomparable[number]
-    for item in chain {
-      expect chain.count(other => sets[other] == sets[item]) == sets.count(set => set == sets[item])
-    }
-
-    for at in 1..chain.size {
-      step = by_inclusion(sets[chain[at - 1]], sets[chain[at]])
-      expect step == :less or (step == :equal and chain[at - 1] < chain[at])
-    }
-
-    for other in incomparable[..number] {
-      expect by_inclusion(sets[other], sets[incomparable[number]]) == :incomparable
-    }
-  }
-}
+fn check_cover(sets: [Int]) { check_cover_of(sorted(sets), sets) }
 
 test "the chains hold everything, and are as many as the incomparable items" (
   sets: List<SmallSet>,

@@ -1,7 +1,7 @@
 // Inputs for the other tests. An item is a set, held as the bits of a number, and sets are ordered
 // by inclusion. Any order among n items can be written that way with n bits.
 
-import poset { Comparison, Poset }
+import poset { Comparison, Cover, Poset }
 import random
 
 // With so few sets to choose from, generated lists have ties, chains and incomparable pairs.
@@ -51,4 +51,29 @@ pub fn sparse_order(seed: u64) -> List<Int> {
 
   rng.shuffle(edit sets)
   sets
+}
+
+// Valid chains and a valid set of the same size are both best, so no search is needed to check
+// them.
+pub fn check_cover_of(found: Poset, sets: [Int]) {
+  Cover { chains, incomparable } = found.cover()
+  expect chains.flat_map(chain => chain).sorted() == positions(sets.size)
+  expect chains.size == incomparable.size
+
+  for number, chain in chains {
+    expect chain.has(incomparable[number])
+    expect sets.find(sets[incomparable[number]]) == incomparable[number]
+    for item in chain {
+      expect chain.count(other => sets[other] == sets[item]) == sets.count(set => set == sets[item])
+    }
+
+    for at in 1..chain.size {
+      step = by_inclusion(sets[chain[at - 1]], sets[chain[at]])
+      expect step == :less or (step == :equal and chain[at - 1] < chain[at])
+    }
+
+    for other in incomparable[..number] {
+      expect by_inclusion(sets[other], sets[incomparable[number]]) == :incomparable
+    }
+  }
 }
