@@ -1,7 +1,8 @@
-// The order among groups of equal items. Groups are numbered from 0 as they're added.
+// The order among groups of equal items. Groups are numbered from 0, with no gaps.
 
 import bitset { BitSet }
 import ./comparison { Comparison }
+import ./renumbering { Renumbering }
 
 // Both directions are stored, so that an inference either way is one operation on a row of bits.
 pub type Relation {
@@ -71,6 +72,16 @@ fn add_to_rows(edit rows: List<BitSet>, chosen: BitSet, group: Size) {
     }
 
     rows[next].add(group)
+  }
+}
+
+// The order among just the groups that are kept, under their new numbers. The rows already hold all
+// that was inferred, so nothing is lost with a group that came between two others.
+internal fn Relation.renumbered(self, numbers: Renumbering) -> Relation {
+  Relation {
+    below: numbers.old_of.map(group => numbers.of_set(@below[group])),
+    above: numbers.old_of.map(group => numbers.of_set(@above[group])),
+    ascending: @ascending.filter_map(group => numbers.new_of[group]),
   }
 }
 
