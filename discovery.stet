@@ -5,10 +5,12 @@
 
 part proofs/discovery
 
+import bitset { BitSet }
 import ./comparison { Comparison, is_at_most, is_consistent, says, standing }
 import ./placement { Placement, can_stand }
 import ./possible { Order }
 import ./relation { Relation }
+import ./renumbering { Renumbering }
 
 // Comparing the items at these two positions gave an answer that the earlier answers rule out.
 pub data Inconsistent { first: Size, second: Size, answer: Comparison }
@@ -283,6 +285,46 @@ fn join_run(edit runs: List<List<Size>>, group: Size, placement: Placement) {
   }
 
   runs.push([group])
+}
+
+// The groups of just the items at the `kept` positions, which close up. The leaders and the runs
+// are those that a fresh sort would have, so what's asked later doesn't depend on the items that
+// went.
+internal fn Groups.keeping(self, kept: [Size]) -> Groups {
+  old_groups = kept.map(item => @group_of[item])
+  numbers = Renumbering.new(@relation.size(), BitSet.of(old_groups))
+  relation = @relation.renumbered(numbers)
+  group_of =
+    old_groups.map(group => numbers.new_of[group] else panic("a kept item's group is kept"))
+
+  var leaders: List<Size> = List.filled(relation.size(), 0)
+  for item, group in reverse group_of { leaders[group] = item }
+
+  runs = form_runs(relation, leaders.sorted().map(leader => group_of[leader]))
+  Groups { relation, group_of, leaders, runs }
+}
+
+// Returns the runs that `join_run` would make of these groups, taken in this sequence. Filling one
+// run at a time is much quicker, since a row of bits then says which groups still fit it.
+fn form_runs(relation: Relation, take waiting: List<Size>) -> List<List<Size>> {
+  var runs = List<List<Size>>()
+  while waiting.first() is some(first) {
+    var run: List<Size> = [first], passed_over = List<Size>()
+    var fitting = relation.comparable_with(first)
+    for group in waiting[1..] {
+      if fitting.has(group) {
+        run.insert(run.partition_point(other => relation.is_less(other, group)), group)
+        fitting.retain_all(relation.comparable_with(group))
+      } else {
+        passed_over.push(group)
+      }
+    }
+
+    runs.push(run)
+    waiting = passed_over
+  }
+
+  runs
 }
 
 spec fn is_in_a_run(runs: [List<Size>], group: Int) -> Bool {

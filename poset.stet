@@ -125,6 +125,20 @@ pub fn Poset.add<T, E>(
   self = Poset.of(groups)
 }
 
+// Removes the items at these positions from `items` and from the result, without comparing
+// anything. The rest close up. `items` has to be the list that the result is for. The positions are
+// all as they are before the call, and may be in any order or repeated.
+pub fn Poset.remove<T>(edit self, edit items: List<T>, positions: [Size]) {
+  require items.size == @size(), positions.all(position => position < @size())
+
+  if positions.is_empty() { return }
+
+  kept = BitSet.of(positions).complement(@size()).list()
+  self = Poset.of(@groups.keeping(kept))
+  for position, from in kept { items.swap(position, from) }
+  items.truncate(kept.size)
+}
+
 fn Poset.of(take groups: Groups) -> Poset {
   members = positions_by_label(groups.group_of, groups.relation.size())
   Poset { order: stable_order(groups.relation, groups.group_of, members), groups, members }

@@ -34,6 +34,15 @@ internal fn Relation.compare(self, a: Size, b: Size) -> Comparison {
   Comparison.of(a == b or @is_less(a, b), a == b or @is_less(b, a))
 }
 
+// The groups that are less than this one or greater.
+internal fn Relation.comparable_with(self, group: Size) -> BitSet {
+  proved require group < @below.size
+
+  var others = copy @below[group]
+  others.add_all(@above[group])
+  others
+}
+
 // Adds a group, given all the groups that are less than it and all that are greater.
 internal fn Relation.add(edit self, take lesser: BitSet, take greater: BitSet) {
   proved require is_closed(lesser, @below), is_closed(greater, @above)

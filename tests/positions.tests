@@ -1,31 +1,62 @@
-// Asking about a position that isn't an item's is the caller's mistake, and panics.
+// A position that isn't an item's, or a list of the wrong length, is the caller's mistake, and
+// panics.
 
 import poset { Poset }
 import sim
 import tasks
-import ./samples { sorted }
+import ./samples { by_inclusion, sorted }
+import ./stock { the_six }
 
-type Query = compare_first | compare_second | compare_both | just_above | just_below
+type Query = compare_first | compare_second | compare_both | just_above | just_below | remove
+
+fn call_panics(call: concurrent fn()) -> Bool {
+  sim.allow_panics(1)
+  tasks.isolated(() => call()) catch tasks.StopReport { reason: :panic, .. } { return true }
+  false
+}
 
 fn panics(found: Poset, query: Query, position: Size) -> Bool {
-  sim.allow_panics(1)
-  tasks.isolated(() => {
+  call_panics(() => {
     match query {
       :compare_first => _ = found.compare(position, 0)
       :compare_second => _ = found.compare(0, position)
       :compare_both => _ = found.compare(position, position)
       :just_above => _ = found.just_above(position)
       :just_below => _ = found.just_below(position)
+      :remove => {
+        var changed = copy found, items = List.filled(found.size(), 0)
+        changed.remove(edit items, [0, position, 0])
+      }
     }
-  }) catch tasks.StopReport { reason: :panic, .. } {
-    return true
-  }
-
-  false
+  })
 }
 
 test "a position panics just when it's past the last item" {
   sets = each(List<Int>(), [0b1], [0b1, 0b1, 0b1], [0b01, 0b11, 0b10])
   position: Size = each(0, 1, 2, 3, 4, 64, 1 << 56)
   expect panics(sorted(sets), each(Query.all), position) == (position >= sets.size)
+}
+
+test "the last position goes when an item is removed" {
+  var six = the_six()
+  expect panics(six.found, :remove, 6)
+
+  six.remove([0])
+  position: Size = each(4, 5)
+  expect panics(six.found, each(Query.all), position) == (position == 5)
+}
+
+test "a change panics just when the list has the wrong length, even if it changes nothing" {
+  found = sorted([0b1, 0b1, 0b1])
+  (is_adding, count, length) = (each(true, false), each(0, 1, 2), each(0..6))
+  has_panicked = call_panics(() => {
+    var changed = copy found, items = List.filled(length, 0b1)
+    if is_adding {
+      changed.add(edit items, List.filled(count, 0b1), by_inclusion) catch _ { return }
+    } else {
+      changed.remove(edit items, List.filled(count, 0))
+    }
+  })
+
+  expect has_panicked == (length != 3)
 }

@@ -16,6 +16,8 @@ pub fn the_six() -> Stock { Stock.new([12, 2, 9, 3, 4, 6]) }
 
 pub fn Stock.add(edit self, added: [Int]) { @found.add(edit @numbers, added, by_divisibility) }
 
+pub fn Stock.remove(edit self, positions: [Size]) { @found.remove(edit @numbers, positions) }
+
 pub fn Stock.order(self) -> List<Int> { @at(@found.order) }
 
 pub fn Stock.layers(self) -> List<List<Int>> { @found.layers().map(layer => @at(layer)) }
