@@ -2,7 +2,7 @@
 
 import poset { Comparison, Inconsistent }
 import random
-import ./samples { SmallSet, by_inclusion, many_sets, positions, sparse_order }
+import ./samples { SmallSet, by_inclusion, many_sets, positions, sorted, sparse_order }
 
 // The answers so far. Some order agrees with them just if nothing that was denied follows from
 // what was affirmed, since what was affirmed and all that follows from it is then such an order.
@@ -101,4 +101,58 @@ test "Inconsistent is reported just when an answer contradicts the earlier ones"
       possible[rng.below(possible.size)]
     }
   })
+}
+
+// Adds and removes at random, and checks each question against all the answers so far, including
+// those about items that have gone. An item is its number in `facts`, which is never used again.
+fn check_changes(seed: u64, wrong_percent: Int) {
+  var rng = random.new(seed), facts = Facts.new(32), items = List<Size>(), found = sorted([])
+  for added in positions(32).chunks(1 + rng.below(4)) {
+    if not items.is_empty() {
+      found.remove(edit items, List.filled_by(rng.below(3), _ => rng.below(items.size)))
+    }
+
+    lengthened = items + added
+    var learned = copy facts, contradiction: Inconsistent? = none
+    found.add(edit items, added, (a, b) => {
+      (first, second) = (lengthened.find(a), lengthened.find(b))
+      possible = learned.possible(a, b)
+      expect contradiction is none and possible.size > 1
+      expect added.has(a) and b < a
+
+      is_wild = rng.below(100) < wrong_percent
+      answer = if is_wild {
+        Comparison.all[rng.below(4)]
+      } else {
+        possible[rng.below(possible.size)]
+      }
+
+      if not possible.has(answer) {
+        contradiction = Inconsistent {
+          first: first else panic("only the list's items are compared"),
+          second: second else panic("only the list's items are compared"),
+          answer,
+        }
+      }
+
+      learned.record(a, b, answer)
+      answer
+    }) catch Inconsistent(reported) {
+      expect contradiction.take() == reported
+      expect items + added == lengthened
+      learned = facts
+    }
+
+    expect contradiction is none and found.size() == items.size
+    facts = learned
+    for a in 0..items.size {
+      for b in 0..a {
+        expect facts.possible(items[a], items[b]) == [found.compare(a, b)]
+      }
+    }
+  }
+}
+
+test "an addition asks nothing that's settled, and reports just the contradictions" (seed: u64) {
+  check_changes(seed, wrong_percent: each(0, 20))
 }
