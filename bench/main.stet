@@ -1,13 +1,17 @@
 // Times each part of the package on orders of several shapes. Its argument is the number of items.
 
-import poset { Comparison }
+import poset { Comparison, Poset }
 import random
+
+// How many more points are made than are sorted, so that there are some to add.
+const spare_count = 100
 
 data Point { x: Int, y: Int, z: Int }
 
 fn is_within(a: Point, b: Point) -> Bool { a.x <= b.x and a.y <= b.y and a.z <= b.z }
 
-fn measure(shape: Str, points: [Point]) {
+fn measure(shape: Str, points_and_spares: [Point]) {
+  points = points_and_spares[..points_and_spares.size - spare_count]
   var comparisons = 0, neighbors = 0
   start = Clock.monotonic()
   sorted = poset.sort(points, (a, b) => {
@@ -28,11 +32,33 @@ fn measure(shape: Str, points: [Point]) {
       + "{cover.chains.size} chains in {(after_cover - after_layers).ms()} ms, "
       + "{neighbors} neighbors in {(Clock.monotonic() - after_cover).ms()} ms"
   )
+
+  for count in [1, spare_count] {
+    measure_changes(sorted, points, points_and_spares[points.size..][..count])
+  }
+}
+
+// Times adding the spares, and then removing as many points from all along the list.
+fn measure_changes(sorted: Poset, points: [Point], spares: [Point]) {
+  var changed = copy sorted, items = copy points, comparisons = 0
+  start = Clock.monotonic()
+  changed.add(edit items, spares, (a, b) => {
+    comparisons += 1
+    Comparison.of(is_within(a, b), is_within(b, a))
+  })
+
+  after_adding = Clock.monotonic()
+  changed.remove(edit items, List.filled_by(spares.size, at => at * items.size / spares.size))
+  Console.print(
+    "  {spares.size} added by {comparisons} comparisons in {(after_adding - start).ms()} ms, "
+      + "and removed in {(Clock.monotonic() - after_adding).ms()} ms"
+  )
 }
 
 fn main() -> u8 {
   [argument] = Env.args() else return usage()
-  count = Size.of(argument.to_int() else return usage()) else return usage()
+  sorted_count = Size.of(argument.to_int() else return usage()) else return usage()
+  count = sorted_count + spare_count
 
   var rng = random.new(1)
   points = List.filled_by(count, _ => {

@@ -45,6 +45,14 @@ fn make_every_call(items: [Int]) {
   list_neighbors(found)
 }
 
+// Removes the earlier half of the items, and adds them back.
+fn change_half(items: [Int]) {
+  var changed = copy items, found = poset.sort(items, by_inclusion)
+  half = items.size / 2
+  found.remove(edit changed, List.filled_by(half, at => at))
+  found.add(edit changed, items[..half], by_inclusion)
+}
+
 fn main() {
   limits = tasks.Limits { cpu: :total(cpu_limit) }
 
@@ -55,6 +63,7 @@ fn main() {
       Console.print("{kinds}, {arrangement.name}")
       items = arranged(kinds, arrangement)
       tasks.isolated(limits: limits, () => make_every_call(items))
+      tasks.isolated(limits: limits, () => change_half(items))
     }
   }
 }
