@@ -49,23 +49,25 @@ internal fn discover<T, E>(
   proved require known.group_of.size <= items.size
   claim if succeeds { result.group_of.size == items.size }
   claim if was_right { succeeds and result.follows(items, compare) }
-  claim if succeeds { result.has_answers() }
+  claim if succeeds { result.has_answers() and result.extends(known) }
   claim if succeeds {
     every ask(_, a, b) returned answer { says(items, compare, a, b, answer) }
   }
 
-  // An item is only ever compared with an earlier one, and no pair is compared twice.
+  // Only a new item is compared, always with an earlier one, and no pair is compared twice.
   claim before ask(_, later, earlier) {
-    earlier < later and ask(first: later, second: earlier) never called
+    earlier < later
+      and later >= known.group_of.size
+      and ask(first: later, second: earlier) never called
   }
 
-  claim before ask(_, later, earlier) { is_unsettled(later, earlier) }
+  claim before ask(_, later, earlier) { known.leaves_open(later, earlier) }
   claim if succeeds { ask never failed }
 
   var groups = copy known
   for item in known.group_of.size..items.size {
     invariant groups.group_of.size == item
-    invariant groups.has_answers() and ask never failed
+    invariant groups.has_answers() and groups.extends(known) and ask never failed
 
     // The items so far are fully worked out before the next one is looked at.
     invariant if was_right { groups.follows(items, compare) }
@@ -291,27 +293,66 @@ fn join_run(edit runs: List<List<Size>>, group: Size, placement: Placement) {
 // are those that a fresh sort would have, so what's asked later doesn't depend on the items that
 // went.
 internal fn Groups.keeping(self, kept: [Size]) -> Groups {
+  proved require every item in kept { item < @group_of.size }
+  claim result.group_of.size == kept.size
+  claim every a, old_a in kept {
+    every b, old_b in kept { result.is_at_most(a, b) == @is_at_most(old_a, old_b) }
+  }
+
   old_groups = kept.map(item => @group_of[item])
   numbers = Renumbering.new(@relation.size(), BitSet.of(old_groups))
   relation = @relation.renumbered(numbers)
   group_of =
     old_groups.map(group => numbers.new_of[group] else panic("a kept item's group is kept"))
 
-  var leaders: List<Size> = List.filled(relation.size(), 0)
-  for item, group in reverse group_of { leaders[group] = item }
+  prove every group in 0..relation.below.size {
+    any other in group_of { other == group }
+  }
 
-  runs = form_runs(relation, leaders.sorted().map(leader => group_of[leader]))
+  leaders = first_items(group_of, relation.size())
+  var by_leader: List<Size> = List.filled_by(leaders.size, group => group)
+  by_leader.sort_by_int(group => leaders[group])
+  runs = form_runs(relation, by_leader)
   Groups { relation, group_of, leaders, runs }
+}
+
+fn first_items(group_of: [Size], count: Size) -> List<Size> {
+  proved require every group in group_of { group < count }
+  claim result.size == count
+  claim every item, group in group_of { result[group] <= item and group_of[result[group]] == group }
+
+  var firsts: List<Size> = List.filled(count, 0)
+  for item, group in reverse group_of {
+    invariant firsts.size == count and every later in item..group_of.size {
+      firsts[group_of[later]] <= later and group_of[firsts[group_of[later]]] == group_of[later]
+    }
+
+    firsts[group] = item
+  }
+
+  firsts
 }
 
 // Returns the runs that `join_run` would make of these groups, taken in this sequence. Filling one
 // run at a time is much quicker, since a row of bits then says which groups still fit it.
 fn form_runs(relation: Relation, take waiting: List<Size>) -> List<List<Size>> {
+  proved require every group in waiting { group < relation.below.size }
+  claim every group in old waiting { is_in_a_run(result, group) }
+
   var runs = List<List<Size>>()
   while waiting.first() is some(first) {
+    invariant every group in waiting { group < relation.below.size }
+    invariant every group in old waiting { is_in_a_run(runs, group) or waiting.has(group) }
+    decreases waiting.size
+
     var run: List<Size> = [first], passed_over = List<Size>()
     var fitting = relation.comparable_with(first)
-    for group in waiting[1..] {
+    for done, group in waiting[1..] {
+      invariant passed_over.size <= done
+        and every other in passed_over { other < relation.below.size }
+      invariant every at in 0..done + 1 { run.has(waiting[at]) or passed_over.has(waiting[at]) }
+      invariant every other in run { other < relation.below.size }
+
       if fitting.has(group) {
         run.insert(run.partition_point(other => relation.is_less(other, group)), group)
         fitting.retain_all(relation.comparable_with(group))
@@ -367,6 +408,13 @@ pub spec fn Groups.is_at_most(self, a: Int, b: Int) -> Bool {
     and (@group_of[a] == @group_of[b] or @relation.below[@group_of[b]].has(@group_of[a]))
 }
 
+// The items that were there before stand to one another as they did.
+pub spec fn Groups.extends(self, before: Groups) -> Bool {
+  every a in 0..before.group_of.size {
+    every b in 0..before.group_of.size { @is_at_most(a, b) == before.is_at_most(a, b) }
+  }
+}
+
 // The groups agree with every answer so far.
 pub spec fn Groups.has_answers(self) -> Bool {
   every ask(_, a, b) returned answer { b < a < @group_of.size and @compare(a, b) == answer }
@@ -376,6 +424,24 @@ pub spec fn Groups.has_answers(self) -> Bool {
 pub spec fn is_unsettled(a: Size, b: Size) -> Bool {
   (any order: Order { is_possible(order) and order.compare(a, b) == :incomparable })
     and any order: Order { is_possible(order) and order.compare(a, b) != :incomparable }
+}
+
+// The same, given also how these groups' items stand. A call's claims only see its own questions,
+// so this is how they speak of the earlier ones.
+pub spec fn Groups.leaves_open(self, a: Size, b: Size) -> Bool {
+  (any order: Order {
+    is_possible(order) and @agrees_with(order) and order.compare(a, b) == :incomparable
+  })
+    and any order: Order {
+      is_possible(order) and @agrees_with(order) and order.compare(a, b) != :incomparable
+    }
+}
+
+// The order has the items so far standing as the groups do.
+spec fn Groups.agrees_with(self, order: Order) -> Bool {
+  every a in 0..@group_of.size {
+    every b in 0..@group_of.size { order.is_at_most(a, b) == @is_at_most(a, b) }
+  }
 }
 
 // A consistent comparison could have this order, and would have given every answer so far.

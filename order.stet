@@ -4,7 +4,7 @@ part proofs/order
 
 import bitset { BitSet }
 import ./buckets { are_buckets }
-import ./relation { Relation, lists_each_once }
+import ./relation { Relation, has_full_size, lists_each_once }
 
 // Returns every item, given each one's group and each group's members. Each place goes to the
 // earliest item that has no lesser one left to place.

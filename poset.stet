@@ -112,34 +112,135 @@ pub fn Poset.add<T, E>(
   take added: List<T>,
   compare: fn(T, T) -> Comparison fails E,
 ) fails E | Inconsistent {
+  spec lengthened = old items + old added
+  spec was_right = (old self).is_sort_of(old items, compare) and is_consistent(lengthened, compare)
+
   require items.size == @size()
+  claim if succeeds { identical(items, lengthened) and @size() == items.size }
+  claim if fails or (old added).is_empty() {
+    identical(self, old self) and identical(items, old items)
+  }
+
+  // Only a new item is compared, always with an earlier one, and no pair is compared twice.
+  claim before discovery.ask(_, later, earlier) {
+    earlier < later
+      and later >= old @size()
+      and discovery.ask(first: later, second: earlier) never called
+  }
+
+  // No pair is compared that's settled by the result as it was and the answers since.
+  claim before discovery.ask(_, later, earlier) { (old @groups).leaves_open(later, earlier) }
+
+  // Whatever the comparison is, the earlier items stand as they did, and every answer is kept.
+  claim every a in 0..old @size() {
+    every b in 0..old @size() { @is_at_most(a, b) == (old self).is_at_most(a, b) }
+  }
+
+  claim if succeeds {
+    every discovery.ask(_, a, b) returned answer { b < a < @size() and @compare(a, b) == answer }
+  }
+
+  // Every answer is the comparison's own, and once that has failed, so does the addition.
+  claim if succeeds {
+    every discovery.ask(_, a, b) returned answer { says(items, compare, a, b, answer) }
+  }
+
+  claim if succeeds { discovery.ask never failed }
+
+  // With a consistent comparison it succeeds, and knows what that would say of any two items.
+  claim if was_right { succeeds and @is_sort_of(items, compare) }
 
   if added.is_empty() { return }
 
   items.append(added)
+  proof if was_right {
+    discovery.follows_longer_list(@groups, old items, items, compare)
+  }
+
   groups = discovery.discover(@groups, items, compare) catch failure {
     items.truncate(@size())
     fail failure
   }
 
+  proof if was_right { discovery.knows_every_pair(groups, items, compare) }
   self = Poset.of(groups)
 }
 
 // Removes the items at these positions from `items` and from the result, without comparing
 // anything. The rest close up. `items` has to be the list that the result is for. The positions are
 // all as they are before the call, and may be in any order or repeated.
+// allow(slow-guard): it goes through the positions anyway.
 pub fn Poset.remove<T>(edit self, edit items: List<T>, positions: [Size]) {
-  require items.size == @size(), positions.all(position => position < @size())
+  spec left = remaining(old @size(), positions)
 
+  require items.size == @size(), positions.all(position => position < @size())
+  claim never panics
+  claim terminates
+  claim items.size == left.size and @size() == left.size
+  claim every position, from in left { identical(items[position], (old items)[from]) }
+  claim if positions.is_empty() { identical(self, old self) }
+
+  // The items that are left stand as they did, even where that was learned through one that went.
+  claim every a, old_a in left {
+    every b, old_b in left { @is_at_most(a, b) == (old self).is_at_most(old_a, old_b) }
+  }
+
+  kept = positions_left(@size(), positions)
   if positions.is_empty() { return }
 
-  kept = BitSet.of(positions).complement(@size()).list()
   self = Poset.of(@groups.keeping(kept))
-  for position, from in kept { items.swap(position, from) }
+  close_up(edit items, kept)
+}
+
+fn positions_left(count: Size, positions: [Size]) -> List<Size> {
+  claim result.map(position => Int(position)) == remaining(count, positions)
+  claim are_ascending_below(result, count)
+  claim if positions.is_empty() {
+    result.size == count and every at, position in result { position == at }
+  }
+
+  removed = BitSet.of(positions)
+  var kept = List<Size>()
+  for position in 0..count {
+    invariant kept.map(other => Int(other)) == remaining(position, positions)
+    invariant are_ascending_below(kept, position)
+    invariant if positions.is_empty() {
+      kept.size == position and every at, other in kept { other == at }
+    }
+
+    if not removed.has(position) { kept.push(position) }
+  }
+
+  kept
+}
+
+// Leaves just the items at the `kept` positions, without copying any.
+fn close_up<T>(edit items: List<T>, kept: [Size]) {
+  proved require are_ascending_below(kept, items.size)
+  claim items.size == kept.size
+  claim every position, from in kept { identical(items[position], (old items)[from]) }
+
+  for position, from in kept {
+    invariant items.size == old items.size and position <= items.size
+    invariant position == 0 or kept[position - 1] >= position - 1
+    invariant every at in 0..position { identical(items[at], (old items)[kept[at]]) }
+    invariant every at in position..kept.size { identical(items[kept[at]], (old items)[kept[at]]) }
+
+    items.swap(position, from)
+  }
+
   items.truncate(kept.size)
 }
 
+spec fn are_ascending_below(positions: [Size], end: Int) -> Bool {
+  every j, position in positions {
+    j <= position < end and every i in 0..j { positions[i] < position }
+  }
+}
+
 fn Poset.of(take groups: Groups) -> Poset {
+  claim identical(result.groups, old groups)
+
   members = positions_by_label(groups.group_of, groups.relation.size())
   Poset { order: stable_order(groups.relation, groups.group_of, members), groups, members }
 }
@@ -272,6 +373,24 @@ fn Poset.items_in(self, chosen: BitSet) -> List<Size> {
 }
 
 // The claims above are written in these terms.
+
+// The result is for as many items as these, and has the comparison's answer for every two of them.
+pub spec fn Poset.is_sort_of<T, E>(
+  self,
+  items: [T],
+  compare: fn(T, T) -> Comparison fails E,
+) -> Bool {
+  @size() == items.size and every a in 0..items.size {
+    every b in 0..items.size {
+      a == b or (compare(items[a], items[b]) returns answer and @compare(a, b) == answer)
+    }
+  }
+}
+
+// The positions from 0 up to `count` that aren't `removed`, in ascending order.
+pub spec fn remaining(count: Int, removed: [Size]) -> [Int] {
+  range_list(0, count).filter(position => not order.is_among(removed, position))
+}
 
 // The same as `compare(a, b) == :less`.
 pub spec fn Poset.is_less(self, a: Int, b: Int) -> Bool {

@@ -16,14 +16,31 @@ pub fn sort_by_table(items: [Size], answers: Map<(Size, Size), Comparison>) -> P
   poset.sort(items, (a, b) => answers.get((a, b)) else fail NoAnswer {})
 }
 
-// `sort`'s claims about what's compared only see the calls of `ask`. This shows that there's no way
+pub fn add_by_table(
+  edit found: Poset,
+  edit items: List<Size>,
+  take added: List<Size>,
+  answers: Map<(Size, Size), Comparison>,
+) {
+  require items.size == found.size()
+  claim never panics except ["deep recursion"]
+  claim terminates
+
+  found.add(edit items, added, (a, b) => answers.get((a, b)) else fail NoAnswer {})
+}
+
+// The claims about what's compared only see the calls of `ask`. This shows that there's no way
 // round that function, and that each call of it compares only once.
 claim before watched(_, _, _) inside discovery.ask { watched never called }
 
 // It's an export because a rule that says `inside` is only proved of an export or a main.
-export fn sort_watched(items: [Size], answers: Map<(Size, Size), Comparison>)
-    fails NoAnswer | Inconsistent {
-  _ = poset.sort(items, (a, b) => watched(answers, a, b))
+export fn sort_watched(
+  take items: List<Size>,
+  take added: List<Size>,
+  answers: Map<(Size, Size), Comparison>,
+) fails NoAnswer | Inconsistent {
+  var found = poset.sort(items, (a, b) => watched(answers, a, b))
+  found.add(edit items, added, (a, b) => watched(answers, a, b))
 }
 
 fn watched(answers: Map<(Size, Size), Comparison>, a: Size, b: Size) -> Comparison {

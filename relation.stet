@@ -87,10 +87,51 @@ fn add_to_rows(edit rows: List<BitSet>, chosen: BitSet, group: Size) {
 // The order among just the groups that are kept, under their new numbers. The rows already hold all
 // that was inferred, so nothing is lost with a group that came between two others.
 internal fn Relation.renumbered(self, numbers: Renumbering) -> Relation {
+  proved require numbers.new_of.size == @below.size
+  claim are_renumbered(result.below, @below, numbers.old_of)
+
+  var ascending = List<Size>()
+  for done, group in @ascending {
+    invariant every number in ascending {
+      number < numbers.old_of.size and @rank(numbers.old_of[number]) < done
+    }
+
+    invariant every number, other in numbers.old_of {
+      if @rank(other) < done {
+        any at in 0..ascending.size { ascending[at] == number }
+      }
+    }
+
+    invariant every j in 0..ascending.size {
+      every i in 0..j {
+        @rank(numbers.old_of[ascending[i]]) < @rank(numbers.old_of[ascending[j]])
+      }
+    }
+
+    if numbers.new_of[group] is some(number) { ascending.push(number) }
+  }
+
+  proof has_full_size(ascending, numbers.old_of.size)
   Relation {
-    below: numbers.old_of.map(group => numbers.of_set(@below[group])),
-    above: numbers.old_of.map(group => numbers.of_set(@above[group])),
-    ascending: @ascending.filter_map(group => numbers.new_of[group]),
+    below: renumber_rows(@below, numbers),
+    above: renumber_rows(@above, numbers),
+    ascending,
+  }
+}
+
+fn renumber_rows(rows: [BitSet], numbers: Renumbering) -> List<BitSet> {
+  proved require numbers.new_of.size == rows.size
+  claim are_renumbered(result, rows, numbers.old_of)
+
+  numbers.old_of.map(group => numbers.of_set(rows[group]))
+}
+
+// The rows say of each two groups just what those `before` said of their old numbers.
+pub spec fn are_renumbered(rows: [BitSet], before: [BitSet], old_of: [Size]) -> Bool {
+  rows.size == old_of.size and every a, group in old_of {
+    group < before.size and every b: Int {
+      rows[a].has(b) == (0 <= b < old_of.size and before[group].has(old_of[b]))
+    }
   }
 }
 
@@ -122,6 +163,14 @@ pub spec fn lists_each_once(numbers: [Size], count: Int) -> Bool {
     and every j in 0..numbers.size {
       every i in 0..j { numbers[i] != numbers[j] }
     }
+}
+
+pub proof fn has_full_size(numbers: [Size], count: Size) {
+  require lists_each_once(numbers, count)
+  claim numbers.size == count
+
+  pigeonhole_in_range(numbers, number => number, 0, count)
+  pigeonhole(range_list(0, count), number => number, numbers.map(number => Int(number)))
 }
 
 // The set has only groups, and has the whole row of each.

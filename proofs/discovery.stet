@@ -52,10 +52,27 @@ pub proof fn knows_every_pair<T, E>(
   }
 }
 
-// The items that were there before stand to one another as they did.
-spec fn Groups.extends(self, before: Groups) -> Bool {
-  every a in 0..before.group_of.size {
-    every b in 0..before.group_of.size { @is_at_most(a, b) == before.is_at_most(a, b) }
+// Groups that know every pair of their own items follow any list that starts with those.
+pub proof fn follows_longer_list<T, E>(
+  groups: Groups,
+  items: [T],
+  longer: [T],
+  compare: fn(T, T) -> Comparison fails E,
+) {
+  require groups.group_of.size == items.size, items.size <= longer.size
+  require every at in 0..items.size { identical(longer[at], items[at]) }
+  require every a in 0..items.size {
+    every b in 0..items.size {
+      a == b
+        or (compare(items[a], items[b]) returns answer
+          and groups.relation.compare(groups.group_of[a], groups.group_of[b]) == answer)
+    }
+  }
+
+  claim groups.follows(longer, compare)
+
+  prove every a in 0..items.size {
+    every b in 0..items.size { is_at_most(longer, compare, a, b) == groups.is_at_most(a, b) }
   }
 }
 
@@ -68,13 +85,6 @@ spec fn Groups.holds_answers(self, placement: Placement) -> Bool {
   every ask(_, _, earlier) returned answer { @holds(placement, earlier, answer) }
 }
 
-// The order has the items so far standing as the groups do.
-spec fn Groups.agrees_with(self, order: Order) -> Bool {
-  every a in 0..@group_of.size {
-    every b in 0..@group_of.size { order.is_at_most(a, b) == @is_at_most(a, b) }
-  }
-}
-
 // The order agrees with the groups, and with all that's settled of the next item.
 spec fn Groups.admits(self, order: Order, placement: Placement) -> Bool {
   @agrees_with(order) and every item, group in @group_of {
@@ -85,17 +95,7 @@ spec fn Groups.admits(self, order: Order, placement: Placement) -> Bool {
   }
 }
 
-// A helper's claims only see its own calls, so these two say `is_unsettled` in terms of what it
-// was given about the earlier ones.
-spec fn Groups.leaves_open(self, a: Size, b: Size) -> Bool {
-  (any order: Order {
-    is_possible(order) and @agrees_with(order) and order.compare(a, b) == :incomparable
-  })
-    and any order: Order {
-      is_possible(order) and @agrees_with(order) and order.compare(a, b) != :incomparable
-    }
-}
-
+// The same as `leaves_open`, for a helper that's also given what's settled of the next item.
 spec fn Groups.leaves_open_with(self, placement: Placement, a: Size, b: Size) -> Bool {
   (any order: Order {
     is_possible(order) and @admits(order, placement) and order.compare(a, b) == :incomparable

@@ -126,11 +126,3 @@ proof fn is_placed(relation: Relation, group_of: [Size], placed: [Size], item: I
     is_placed(relation, group_of, placed, other)
   }
 }
-
-proof fn has_full_size(order: [Size], count: Size) {
-  require lists_each_once(order, count)
-  claim order.size == count
-
-  pigeonhole_in_range(order, item => item, 0, count)
-  pigeonhole(range_list(0, count), item => item, order.map(item => Int(item)))
-}
