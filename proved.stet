@@ -1,7 +1,11 @@
 // This file is only here for its proofs, and the package's users can't import it.
 
+part proofs/proved
+
+import ./buckets { is_partition }
 import ./comparison { Comparison, is_consistent }
 import ./discovery { Inconsistent }
+import ./order { is_among, is_first_free, is_free }
 import ./poset { Cover, Poset }
 
 pub data NoAnswer {}
@@ -45,6 +49,59 @@ export fn sort_watched(
 
 fn watched(answers: Map<(Size, Size), Comparison>, a: Size, b: Size) -> Comparison {
   answers.get((a, b)) else fail NoAnswer {}
+}
+
+// `sort` and `add` claim that their result has a consistent comparison's answer for every two
+// items. Removing keeps that, so it holds after any changes.
+pub fn remove_from_sort<T, E>(
+  edit found: Poset,
+  edit items: List<T>,
+  positions: [Size],
+  compare: fn(T, T) -> Comparison fails E,
+) {
+  claim if (old found).is_sort_of(old items, compare) { found.is_sort_of(items, compare) }
+
+  found.remove(edit items, positions)
+}
+
+// And then a fresh sort of the current list succeeds, and gives the same answers.
+pub fn sort_afresh<T, E>(
+  changed: Poset,
+  items: [T],
+  compare: fn(T, T) -> Comparison fails E,
+) -> Poset {
+  claim if changed.is_sort_of(items, compare) { succeeds and stand_alike(changed, result) }
+
+  proof if changed.is_sort_of(items, compare) {
+    sorted_items_are_consistent(changed, items, compare)
+  }
+
+  poset.sort(items, compare)
+}
+
+pub proof fn answer_alike(one: Poset, other: Poset) {
+  require stand_alike(one, other)
+  claim one.order == other.order
+  claim one.layers() == other.layers()
+  claim every item in 0..one.size() {
+    one.just_above(item) == other.just_above(item)
+      and one.just_below(item) == other.just_below(item)
+  } by {
+    same_neighbors(one, other, item)
+  }
+
+  claim one.cover().chains.size == other.cover().chains.size
+
+  same_order(one, other, one.size())
+  same_layers(one, other, one.layers(), other.layers())
+  one_for_each_chain(one, one.cover().chains, other.cover().incomparable)
+  one_for_each_chain(one, other.cover().chains, one.cover().incomparable)
+}
+
+pub spec fn stand_alike(one: Poset, other: Poset) -> Bool {
+  one.size() == other.size() and every a in 0..one.size() {
+    every b in 0..one.size() { one.compare(a, b) == other.compare(a, b) }
+  }
 }
 
 // No other chains that hold everything are fewer, and no other incomparable set is larger.
