@@ -168,14 +168,14 @@ pub fn Poset.add<T, E>(
 
 // Removes the items at these positions from `items` and from the result, without comparing
 // anything. The rest close up. `items` has to be the list that the result is for. The positions are
-// all as they are before the call, and may be in any order or repeated.
-// allow(slow-guard): it goes through the positions anyway.
+// all as they are before the call, and may be in any order or repeated. It panics if one of them
+// isn't an item's.
 pub fn Poset.remove<T>(edit self, edit items: List<T>, positions: [Size]) {
   spec left = remaining(old @size(), positions)
 
-  require items.size == @size(), positions.all(position => position < @size())
-  claim never panics
+  require items.size == @size()
   claim terminates
+  claim every position in positions { position < old @size() }
   claim items.size == left.size and @size() == left.size
   claim every position, from in left { identical(items[position], (old items)[from]) }
   claim if positions.is_empty() { identical(self, old self) }
@@ -184,6 +184,9 @@ pub fn Poset.remove<T>(edit self, edit items: List<T>, positions: [Size]) {
   claim every a, old_a in left {
     every b, old_b in left { @is_at_most(a, b) == (old self).is_at_most(old_a, old_b) }
   }
+
+  // As a `require`, this would give every caller a warning about a slow guard.
+  if positions.any(position => position >= @size()) { panic("there's no item at that position") }
 
   kept = positions_left(@size(), positions)
   if positions.is_empty() { return }

@@ -33,6 +33,13 @@ pub fn add_by_table(
   found.add(edit items, added, (a, b) => answers.get((a, b)) else fail NoAnswer {})
 }
 
+pub fn remove_in_range(edit found: Poset, edit items: List<Size>, positions: [Size]) {
+  require items.size == found.size(), every position in positions { position < items.size }
+  claim never panics
+
+  found.remove(edit items, positions)
+}
+
 // The claims about what's compared only see the calls of `ask`. This shows that there's no way
 // round that function, and that each call of it compares only once.
 claim before watched(_, _, _) inside discovery.ask { watched never called }
@@ -137,6 +144,19 @@ pub fn sort_sets(sets: [u8]) -> Poset {
   claim is_consistent(sets, by_inclusion) and succeeds
 
   poset.sort(sets, by_inclusion)
+}
+
+// Nor are those about changes, since each call leaves what the next one needs.
+pub fn change_sets(edit sets: List<u8>, positions: [Size], take added: List<u8>) -> Poset {
+  claim succeeds and result.is_sort_of(sets, by_inclusion)
+
+  var found = poset.sort(sets, by_inclusion)
+  prove found.is_sort_of(sets, by_inclusion)
+  found.remove(edit sets, positions)
+  prove found.is_sort_of(sets, by_inclusion)
+  prove is_consistent(sets + added, by_inclusion)
+  found.add(edit sets, added, by_inclusion)
+  found
 }
 
 fn by_inclusion(a: u8, b: u8) -> Comparison { Comparison.of(a & b == a, a & b == b) }

@@ -12,7 +12,7 @@ stet new . tool empty > /dev/null
 stet add "$package" local/poset
 
 cat > src/main.stet <<'END'
-import local/poset { Comparison, Cover }
+import local/poset { Comparison, Cover, Poset }
 
 data Frame { width: Int, height: Int }
 
@@ -28,7 +28,23 @@ fn stack(frames: [Frame]) -> Cover {
   poset.sort(frames, by_size).cover()
 }
 
-fn main() { Console.print("{stack([Frame { width: 2, height: 3 }]).chains}") }
+fn replace_oldest(edit sorted: Poset, edit frames: List<Frame>, frame: Frame) {
+  require frames.size == sorted.size(), not frames.is_empty()
+  claim never panics except ["deep recursion"]
+  claim terminates
+  claim frames.size == sorted.size()
+  claim if fails { frames == old frames }
+
+  sorted.add(edit frames, [frame], by_size)
+  sorted.remove(edit frames, [0])
+}
+
+fn main() {
+  var frames: List<Frame> = [Frame { width: 2, height: 3 }]
+  var sorted = poset.sort(frames, by_size)
+  replace_oldest(edit sorted, edit frames, Frame { width: 4, height: 1 })
+  Console.print("{stack(frames).chains}")
+}
 END
 
 stet prove --thorough
