@@ -1,6 +1,6 @@
 # poset
 
-Sorts items that can't all be compared, such as boxes that fit inside one another or sets that contain one another. An ordinary sort quietly scrambles those. You pass the items and a comparison that answers `:less`, `:greater`, `:equal` or `:incomparable`, and get an order, layers, each item's neighbors, the fewest chains and a largest set of mutually incomparable items.
+Sorts items that can't all be compared, such as boxes that fit inside one another or sets that contain one another. An ordinary sort quietly scrambles those. You pass the items and a comparison that answers `:less`, `:greater`, `:equal` or `:incomparable`, and get an order, layers, each item's neighbors, the fewest chains and a largest set of mutually incomparable items. You can then add and remove items without sorting again.
 
 Add this folder to your project with `stet add DIR local/poset`, and then:
 
@@ -11,8 +11,8 @@ import local/poset { Comparison }
 fn by_divisibility(a: Int, b: Int) -> Comparison { Comparison.of(b % a == 0, a % b == 0) }
 
 fn main() {
-  numbers = [12, 2, 9, 3, 4, 6]
-  sorted = poset.sort(numbers, by_divisibility)
+  var numbers: List<Int> = [12, 2, 9, 3, 4, 6]
+  var sorted = poset.sort(numbers, by_divisibility)
 
   // Results are positions in `numbers`.
   Console.print("{sorted.order.map(at => numbers[at])}")          // [2, 3, 9, 4, 6, 12]
@@ -22,6 +22,15 @@ fn main() {
   for chain in cover.chains { Console.print("{chain.map(at => numbers[at])}") }
   // [2, 4], then [3, 6, 12], then [9]
   Console.print("{cover.incomparable.map(at => numbers[at])}")  // [4, 6, 9]
+
+  // These calls change `numbers` too, so that it stays in step with the positions.
+  sorted.add(edit numbers, [18, 1], by_divisibility)
+  Console.print("{sorted.order.map(at => numbers[at])}")  // [1, 2, 3, 9, 4, 6, 12, 18]
+
+  // The 4 and the 6 are at positions 4 and 5.
+  sorted.remove(edit numbers, [4, 5])
+  Console.print("{numbers}")                                      // [12, 2, 9, 3, 18, 1]
+  Console.print("{sorted.just_below(0).map(at => numbers[at])}")  // [2, 3]
 }
 ```
 
@@ -29,7 +38,7 @@ demo/main.stet is a longer example, which packs boxes.
 
 | Call | What it gives |
 |-|-|
-| `poset.sort(items, compare)` | A `Poset`. It makes all the comparisons, and the calls below make none. |
+| `poset.sort(items, compare)` | A `Poset`. Only this and `add` make comparisons. |
 | `Comparison.of(is_at_most, is_at_least)` | A comparison's answer, from a test such as "fits inside" tried both ways. |
 | `order` | Every item, with none before one that's less than it. Each place goes to the earliest item of the input that can have it. |
 | `layers()` | The items with nothing less than them, then those with only these below, and so on. |
@@ -37,8 +46,17 @@ demo/main.stet is a longer example, which packs boxes.
 | `cover()` | The fewest ascending `chains` that hold everything, and as many mutually `incomparable` items. |
 | `compare(a, b)` | How two items stand, whether that was asked or inferred. |
 | `size()` | The number of items. |
+| `add(edit items, added, compare)` | Puts the `added` items, one or several, at the end of `items` and into the result. |
+| `remove(edit items, positions)` | Takes the items at these positions, one or several, out of `items` and the result. |
 
 A comparison is *consistent* if it always answers, swapping its arguments swaps less with greater, and whenever a is at most b and b is at most c, a is at most c. It may fail, and `sort` then fails with that failure. If an answer contradicts earlier ones, `sort` fails with `Inconsistent`. It can't notice a contradiction in a pair that it skipped, so it isn't a way to check a comparison.
+
+## Adding and removing
+Give each call the list that the result is for, and give `add` the comparison that it was sorted by. A list of the wrong length panics, but a list that you've rearranged or edited yourself can't be noticed. Afterwards every call speaks of the current list, and a copy of the result from before still answers for the list as it was.
+
+- `add` only compares pairs with a new item. It asks just what a fresh sort of the lengthened list would ask about those items, however many others have come and gone.
+- `add` fails as `sort` does, naming positions in the lengthened list. The result and the list are then as they were, and that call's answers are forgotten.
+- `remove` compares nothing, and what was learned through a removed item stays known. The positions are all as they are before the call, in any order, and one that's named twice counts once. One that isn't an item's panics. The remaining items close up.
 
 ## Cost
 Comparisons are skipped whenever the earlier answers settle them. These are for 10,000 items, which have about 50 million pairs, from bench/main.stet:
@@ -58,38 +76,61 @@ It keeps a table of every two different items, so it suits up to some tens of th
 
 Equal items share a row of that table, so there can be millions of them. `sort` then takes time in proportion to all the items times the different ones: a million items of 1,000 kinds take about 4 s. Asking for an item's neighbors takes time for each different item, and for each neighbor that it lists.
 
+A change to those 10,000 items takes this much, with `order` brought up to date:
+
+| Items | Add one | Add 100 | Remove one | Remove 100 |
+|-|-:|-:|-:|-:|
+| A total order | 14 comparisons, 0.23 s | 1,340 comparisons, 0.25 s | 0.20 s | 0.22 s |
+| Random rectangles | 91 comparisons, 0.18 s | 8,760 comparisons, 0.22 s | 0.19 s | 0.19 s |
+| Random boxes | 184 comparisons, 0.12 s | 20,554 comparisons, 0.16 s | 0.13 s | 0.14 s |
+| Two wide layers | 5,015 comparisons, 0.08 s | 569,201 comparisons, 0.20 s | 0.12 s | 0.13 s |
+| All incomparable | 10,000 comparisons, under 0.01 s | 1,004,950 comparisons, 0.02 s | 0.06 s | 0.06 s |
+
+Most of that time goes on working out `order` again for all of the items, so make several changes in one call where you can. Among 100 boxes, adding one and removing one takes about 0.05 ms and 35 comparisons, even after 100,000 such rounds. A change builds a new table before it drops the old one, so it needs two to three times the memory of a sort: up to about 100 MB for 10,000 boxes, and 1.2 GB for 40,000.
+
 ## What's proved
 With a consistent comparison that depends only on its two items:
 - `sort` doesn't fail, and `compare` gives that comparison's answer for every two items, including those that were skipped.
 - No item comes before one that the comparison calls less.
+- `add` doesn't fail, and after any additions and removals, `compare` still gives that comparison's answer for every two items of the current list.
+- The order, the layers and the neighbors are then exactly those of a fresh sort of that list, and the chains and the incomparable items are as many.
+
+With any comparison, about a change:
+- An addition that succeeds puts the items at the end of the list, in the order given. The earlier items stand to one another as they did.
+- An addition that fails leaves the result and the list exactly as they were, and so does adding or removing nothing.
+- A removal leaves just the items whose positions weren't named, in their sequence, and they stand to one another as they did. It never returns if a position isn't an item's.
 
 With any comparison, about what's asked:
-- No pair is compared twice, either way round. The first argument is always the later item of the input, so no item is compared with itself.
-- No pair is compared that the earlier answers settle. Before each question, there are two consistent orders that give every answer so far and differ on that pair.
-- If `sort` returns a result, the comparison never failed, and the result agrees with every answer that it gave.
+- No pair is compared twice, either way round. The first argument is always the later item of the input, so no item is compared with itself. In `add` it's always a new item, so no pair from an earlier call comes up again.
+- No pair is compared that the earlier answers settle. Before each question, there are two consistent orders that give every answer so far and differ on that pair. For `add`, they give that call's answers, and have the list's earlier items standing as the result did.
+- If `sort` or `add` succeeds, the comparison never failed, and the result agrees with every answer that it gave.
 
-With any comparison, about the result, where "less" and "equal" are what its `compare` says:
+With any comparison, about the result, changed or not, where "less" and "equal" are what its `compare` says:
 - The order has every item once, and each place goes to the earliest item with nothing less than it left to place.
 - The layers have every item once. None is empty, and each is in the input's order. Whatever is less than an item is in a lower layer, and above the first layer, each item has something less in the layer just below.
 - An item's neighbors are exactly those with nothing in between.
 - The chains have every item once, and each ascends. The incomparable items are mutually incomparable, and are one from each chain, in the chains' order. No other chains are fewer, and no other such set is larger.
 - Equal items share a layer, a chain and their neighbors, and aren't each other's neighbors. They keep the input's order, in the order and in their chain, and only the first of them can be in the incomparable set.
 
-And nothing panics or hangs: not `sort`, whatever the comparison answers and whenever it fails, nor any call on the result that's given an item's position.
+And nothing panics or hangs: not `sort` or `add`, whatever the comparison answers and whenever it fails, nor any other call on the result. That's so long as the positions are items' and the list has the right length.
 
 ### Where the proofs stop
-- `sort` is generic, so its proofs are checked for the comparisons that this project passes it. One of those is an arbitrary table of answers and failures (proved.stet), and that's the one for which it's proved not to panic or hang. No pair is asked twice, so any comparison's answers fit such a table.
+- `sort`, `add` and `remove` are generic, so their proofs are checked for the items and comparisons that this project passes them. One of those is an arbitrary table of answers and failures (proved.stet), and that's the one for which they're proved not to panic or hang. No pair is asked twice, so any comparison's answers fit such a table.
 - Your comparison can still panic or hang by itself, and memory can run out. So could the stack, though the one recursion halves a list at each level.
 - That a call ends says nothing of how long it takes.
-- The claims about what's asked are on one private function, `ask`. A rule in proved.stet shows that the comparison is only called there, once for each call, and `sort` claims that each answer from there is the comparison's own, for those two items in that order. That last claim is about the calls of `sort` that return a result.
+- The claims about what's asked are on one private function, `ask`. A rule in proved.stet shows that the comparison is only called there, once for each call, and `sort` and `add` claim that each answer from there is the comparison's own, for those two items in that order. That last claim is about the calls that succeed.
+- Each claim about a change is about one call, and leaves what the next call's claims need. proved.stet proves that for a sort, a removal and an addition in a row. They take it that you pass the same list and the same comparison each time.
 - The claims of Stet's `bitset` package and standard library are assumed.
 
-`stet add` still reports 45 unproved guards and 4 loops that may not terminate, since it doesn't look at claims. Those are the ones that the claims rule out, and the guards stay in the program as checks. `stet prove deps` proves all of the claims in your project, and test/importer_claims.sh shows how to rely on them in your own.
+`stet add` still reports 55 unproved guards, 2 calls of `panic` and 4 loops that may not terminate, since it doesn't look at claims. One `panic` is for removing a position that isn't an item's. The claims rule out the rest, and the guards stay in the program as checks. `stet prove deps` proves all of the claims in your project, and test/importer_claims.sh shows how to rely on them in your own.
 
 ## What's only tested
-- That `sort` fails with `Inconsistent` just when an answer contradicts the earlier ones, and names that answer. Every question is checked against a plain model, for up to 80 items.
-- That `sort` stops at the comparison's first failure, and fails with it.
+- That `sort` and `add` fail with `Inconsistent` just when an answer contradicts the earlier ones, and name that answer. Every question is checked against a plain model, for up to 80 items.
+- That `add` asks nothing that's settled even when the answers about removed items are counted too. The same model checks that.
+- That they stop at the comparison's first failure, and fail with it.
+- That `add` asks just what a fresh sort would ask about the new items. So sorting part of a list and adding the rest takes the same comparisons as sorting it whole.
+- That among 10,000 boxes, changing one takes under a quarter of a sort's time, and changing 100 under half. And that time, memory and comparisons don't creep up over 100,000 rounds of adding and removing (test/churn.stet).
 - How few comparisons it takes, beyond asking nothing that's settled. There are limits for a few shapes of order, and for 5,000 boxes.
 - That repeats stay cheap. Three million items of up to four kinds have a limit on their time.
-- That a position past the last item panics. That's checked at run time on every call.
+- That asking about a position past the last item panics, and so does a list of the wrong length. That's checked at run time on every call.
 - That another project can add the package, get the output that the example above shows, and prove claims that rest on the package's.

@@ -2,6 +2,7 @@
 // inside one another or sets that contain one another.
 //
 // Results name each item by its position in the list that was sorted, so items are never copied.
+// As items come and go, `Poset.add` and `Poset.remove` change that list and its result together.
 
 pub module
 
