@@ -322,13 +322,7 @@ fn first_items(group_of: [Size], count: Size) -> List<Size> {
   claim every item, group in group_of { result[group] <= item and group_of[result[group]] == group }
 
   var firsts: List<Size> = List.filled(count, 0)
-  for item, group in reverse group_of {
-    invariant firsts.size == count and every later in item..group_of.size {
-      firsts[group_of[later]] <= later and group_of[firsts[group_of[later]]] == group_of[later]
-    }
-
-    firsts[group] = item
-  }
+  for item, group in reverse group_of { firsts[group] = item }
 
   firsts
 }
@@ -348,10 +342,7 @@ fn form_runs(relation: Relation, take waiting: List<Size>) -> List<List<Size>> {
     var run: List<Size> = [first], passed_over = List<Size>()
     var fitting = relation.comparable_with(first)
     for done, group in waiting[1..] {
-      invariant passed_over.size <= done
-        and every other in passed_over { other < relation.below.size }
       invariant every at in 0..done + 1 { run.has(waiting[at]) or passed_over.has(waiting[at]) }
-      invariant every other in run { other < relation.below.size }
 
       if fitting.has(group) {
         run.insert(run.partition_point(other => relation.is_less(other, group)), group)

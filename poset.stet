@@ -207,10 +207,6 @@ fn positions_left(count: Size, positions: [Size]) -> List<Size> {
   var kept = List<Size>()
   for position in 0..count {
     invariant kept.map(other => Int(other)) == remaining(position, positions)
-    invariant are_ascending_below(kept, position)
-    invariant if positions.is_empty() {
-      kept.size == position and every at, other in kept { other == at }
-    }
 
     if not removed.has(position) { kept.push(position) }
   }
@@ -225,9 +221,6 @@ fn close_up<T>(edit items: List<T>, kept: [Size]) {
   claim every position, from in kept { identical(items[position], (old items)[from]) }
 
   for position, from in kept {
-    invariant items.size == old items.size and position <= items.size
-    invariant position == 0 or kept[position - 1] >= position - 1
-    invariant every at in 0..position { identical(items[at], (old items)[kept[at]]) }
     invariant every at in position..kept.size { identical(items[kept[at]], (old items)[kept[at]]) }
 
     items.swap(position, from)

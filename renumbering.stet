@@ -28,6 +28,8 @@ pub fn Renumbering.new(count: Size, kept: BitSet) -> Renumbering {
 
   var old_of: List<Size> = List.filled_by(count, group => group)
   for group in reverse 0..count {
+    // The groups still to be looked at are where they began, so `group` is also a place in the
+    // list.
     invariant group <= old_of.size and every at in 0..group { old_of[at] == at }
     invariant every at in group..old_of.size {
       group <= old_of[at] < count and kept.has(old_of[at])

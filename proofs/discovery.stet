@@ -70,10 +70,6 @@ pub proof fn follows_longer_list<T, E>(
   }
 
   claim groups.follows(longer, compare)
-
-  prove every a in 0..items.size {
-    every b in 0..items.size { is_at_most(longer, compare, a, b) == groups.is_at_most(a, b) }
-  }
 }
 
 // The placement has this answer about how the next item stands to an earlier one.

@@ -92,6 +92,7 @@ proof fn same_layers(found: Poset, other: Poset, these: [List<Size>], those: [Li
     no_lower(found, these, those, j)
   }
 
+  // The same holds the other way round, so each item is in the same layer of both.
   prove every j in 0..those.size { is_no_lower(those, these, j) } by {
     no_lower(found, those, these, j)
   }
@@ -104,9 +105,6 @@ proof fn same_layers(found: Poset, other: Poset, these: [List<Size>], those: [Li
     every item in those[j] { j < these.size and these[j].has(item) }
   }
 
-  prove these.size == 0 or these[these.size - 1].has(these[these.size - 1][0])
-  prove those.size == 0 or those[those.size - 1].has(those[those.size - 1][0])
-  prove these.size == those.size
   prove every j in 0..these.size { these[j] == those[j] } by {
     same_items(found, these[j], those[j])
   }
