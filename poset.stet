@@ -17,6 +17,7 @@ import ./layers { layer_numbers }
 import ./neighbors { are_neighbors, groups_just_above, groups_just_below }
 import ./order { are_members, is_first_free, puts_lesser_first, stable_order }
 import ./relation { lists_each_once }
+import ./urgency { bring_forward }
 
 pub type Comparison = comparison.Comparison
 pub type Inconsistent = discovery.Inconsistent
@@ -256,6 +257,17 @@ pub fn Poset.compare(self, a: Size, b: Size) -> Comparison {
   claim (result == :incomparable) == (not @is_at_most(a, b) and not @is_at_most(b, a))
 
   @groups.relation.compare(@groups.group_of[a], @groups.group_of[b])
+}
+
+// The order, with the items at the `urgent` positions brought forward. Each comes as early as it
+// can, which is still after all that are less than it, and one that's named earlier has first pick.
+// The items that aren't brought forward follow, as they are in the order. A position that's named
+// twice counts where it's first named. It panics if one of them isn't an item's.
+pub fn Poset.order_with_urgent(self, urgent: [Size]) -> List<Size> {
+  // As in `remove`, a `require` would give every caller a warning about a slow guard.
+  if urgent.any(position => position >= @size()) { panic("there's no item at that position") }
+
+  bring_forward(@groups.relation, @groups.group_of, @order, urgent)
 }
 
 // The items in layers, lowest first. An item is in the first layer that's above everything less

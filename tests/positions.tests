@@ -7,7 +7,14 @@ import tasks
 import ./samples { by_inclusion, sorted }
 import ./stock { the_six }
 
-type Query = compare_first | compare_second | compare_both | just_above | just_below | remove
+type Query =
+  | compare_first
+  | compare_second
+  | compare_both
+  | just_above
+  | just_below
+  | urgent
+  | remove
 
 fn call_panics(call: concurrent fn()) -> Bool {
   sim.allow_panics(1)
@@ -23,6 +30,7 @@ fn panics(found: Poset, query: Query, position: Size) -> Bool {
       :compare_both => _ = found.compare(position, position)
       :just_above => _ = found.just_above(position)
       :just_below => _ = found.just_below(position)
+      :urgent => _ = found.order_with_urgent([0, position, 0])
       :remove => {
         var changed = copy found, items = List.filled(found.size(), 0)
         changed.remove(edit items, [0, position, 0])
@@ -44,6 +52,14 @@ test "the last position goes when an item is removed" {
   six.remove([0])
   position: Size = each(4, 5)
   expect panics(six.found, each(Query.all), position) == (position == 5)
+}
+
+test "only a current position can be named as urgent" {
+  var six = the_six()
+  six.add([5, 7])
+  six.remove([0])
+  expect not panics(six.found, :urgent, 6)
+  expect panics(six.found, :urgent, 7)
 }
 
 test "a change panics just when the list has the wrong length, even if it changes nothing" {

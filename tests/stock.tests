@@ -1,4 +1,4 @@
-// Helpers for the tests of adding and removing.
+// Helpers for the tests of adding, removing and bringing forward.
 
 import poset { Comparison, Poset }
 import ./samples { check_cover_of, sorted }
@@ -19,6 +19,10 @@ pub fn Stock.add(edit self, added: [Int]) { @found.add(edit @numbers, added, by_
 pub fn Stock.remove(edit self, positions: [Size]) { @found.remove(edit @numbers, positions) }
 
 pub fn Stock.order(self) -> List<Int> { @at(@found.order) }
+
+pub fn Stock.order_with_urgent(self, urgent: [Size]) -> List<Int> {
+  @at(@found.order_with_urgent(urgent))
+}
 
 pub fn Stock.layers(self) -> List<List<Int>> { @found.layers().map(layer => @at(layer)) }
 
