@@ -1,6 +1,10 @@
 // Bringing urgent items forward in the order.
 
 import poset
+import random
+import ./samples {
+  SmallSet, by_inclusion, every_order, is_less, many_sets, positions, sorted, sparse_order,
+}
 import ./stock { Stock, by_divisibility, expect_same, the_six }
 
 test "an urgent item comes first, with no comparison and no change to the result" {
@@ -64,4 +68,63 @@ test "an urgent item that's less than a more urgent one is as early as it can be
 test "what one urgent item needs doesn't hold up another that's ahead of it" {
   // The 9 needs the 3, but has to follow the 12 anyway. So the 4 needn't wait for the 3.
   expect the_six().order_with_urgent([0, 2, 4]) == [2, 4, 3, 6, 12, 9]
+}
+
+// Every list of all the items that has none before a lesser one, and begins with `start`.
+fn valid_orders(sets: [Int], start: [Size]) -> List<List<Size>> {
+  left = positions(sets.size).filter(item => not start.has(item))
+  if left.is_empty() { return [copy start] }
+
+  free = left.filter(high => not left.any(low => is_less(sets[low], sets[high])))
+  free.flat_map(item => valid_orders(sets, start + [item]))
+}
+
+// Tries every valid order, and gives each urgent item its pick of them in turn. The rest of the
+// items then pick, as they come in the order.
+fn check_is_best(sets: [Int], urgent: [Size]) {
+  found = sorted(sets)
+  picks = urgent + found.order
+  best = valid_orders(sets, []).min_by(order => picks.map(item => order.find(item) else -1))
+  expect best == found.order_with_urgent(urgent)
+}
+
+test "no valid order of four items has three urgent ones earlier" {
+  urgent: List<Size> = [each(0..4), each(0..4), each(0..4)]
+  for sets in every_order(4) { check_is_best(sets, urgent) }
+}
+
+test "nor has any of up to six items, however many are named" (
+  sets: List<SmallSet>,
+  picks: List<u8>,
+) {
+  few = sets.first_items(6).map(set => Int(set))
+  check_is_best(few, if few.is_empty() { [] } else { picks.map(at => Int(at) % few.size) })
+}
+
+// The most urgent of the items goes just after those that are less than it, and each side of it is
+// then arranged in the same way.
+fn plain_order(sets: [Int], items: [Size], urgent: [Size]) -> List<Size> {
+  first = urgent.first_where(item => items.has(item)) else return copy items
+  lesser = items.filter(item => is_less(sets[item], sets[first]))
+  rest = items.filter(item => item != first and not lesser.has(item))
+  plain_order(sets, lesser, urgent) + [first] + plain_order(sets, rest, urgent)
+}
+
+test "longer lists match a plain model, whether they're fresh or changed" {
+  seed = u64(each(0..4))
+  var sets = each(many_sets(seed), many_sets(seed).map(set => set % 8), sparse_order(seed))
+  var found = sorted(sets), rng = random.new(seed)
+  for count in [1, 2, 5, 20, 100, 400] {
+    urgent: List<Size> = List.filled_by(count, _ => rng.below(sets.size))
+    expect found.order_with_urgent(urgent) == plain_order(sets, sorted(sets).order, urgent)
+
+    added = sets[..7].reversed()
+    found.remove(edit sets, List.filled_by(7, _ => rng.below(sets.size)))
+    found.add(edit sets, added, by_inclusion)
+  }
+}
+
+test "naming a whole valid order gives that order" {
+  sets = each(every_order(4))
+  for order in valid_orders(sets, []) { expect sorted(sets).order_with_urgent(order) == order }
 }
