@@ -33,8 +33,19 @@ fn measure(shape: Str, points_and_spares: [Point]) {
       + "{neighbors} neighbors in {(Clock.monotonic() - after_cover).ms()} ms"
   )
 
+  measure_urgent(sorted)
   for count in [1, spare_count] {
     measure_changes(sorted, points, points_and_spares[points.size..][..count])
+  }
+}
+
+// Times bringing forward a hundred points, and then all of them, from the end of the list back.
+fn measure_urgent(sorted: Poset) {
+  for count in [min(100, sorted.size()), sorted.size()] {
+    urgent: List<Size> = List.filled_by(count, at => sorted.size() - 1 - at)
+    start = Clock.monotonic()
+    _ = sorted.order_with_urgent(urgent)
+    Console.print("  {count} brought forward in {(Clock.monotonic() - start).ms()} ms")
   }
 }
 

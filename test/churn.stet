@@ -1,4 +1,5 @@
 // Holds changes to their costs: a fraction of a fresh sort's, and no more as items come and go.
+// Bringing boxes forward is held to a fraction of the same sort.
 
 import poset { Comparison, Poset }
 import random
@@ -87,6 +88,22 @@ fn change_a_large_stock() {
   }
 
   stock.insist_on(poset.sort(stock.boxes, by_size))
+  stock.bring_forward(100, sorting / 4)
+}
+
+// Names random boxes, and then those that come last in the order, which have many less than them.
+fn Stock.bring_forward(edit self, count: Size, limit: Duration) {
+  at_random: List<Size> = List.filled_by(count, _ => @rng.below(@boxes.size))
+  for urgent in [at_random, @sorted.order.last_items(count).reversed()] {
+    var order = List<Size>()
+    time = least_time(5, () => order = @sorted.order_with_urgent(urgent))
+    Console.print("{count} brought forward in {time}")
+    insist(time < limit, "bringing boxes forward takes under {limit}")
+
+    insist(order.sorted() == @sorted.order.sorted(), "the list has each box once")
+    lesser = @boxes.count(box => by_size(box, @boxes[urgent[0]]) == :less)
+    insist(order[lesser] == urgent[0], "only smaller boxes come before the most urgent")
+  }
 }
 
 // Returns the comparisons of a thousand rounds, and the time of their quickest hundred.

@@ -45,6 +45,14 @@ fn make_every_call(items: [Int]) {
   list_neighbors(found)
 }
 
+// Names one item, and then all of them, from either end of the order.
+fn bring_forward(items: [Int]) {
+  found = poset.sort(items, by_inclusion)
+  _ = found.order_with_urgent(found.order.last_items(1))
+  _ = found.order_with_urgent(found.order)
+  _ = found.order_with_urgent(found.order.reversed())
+}
+
 // Removes the earlier half of the items, and adds them back.
 fn change_half(items: [Int]) {
   var changed = copy items, found = poset.sort(items, by_inclusion)
@@ -63,6 +71,7 @@ fn main() {
       Console.print("{kinds}, {arrangement.name}")
       items = arranged(kinds, arrangement)
       tasks.isolated(limits: limits, () => make_every_call(items))
+      tasks.isolated(limits: limits, () => bring_forward(items))
       tasks.isolated(limits: limits, () => change_half(items))
     }
   }
