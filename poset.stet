@@ -264,10 +264,14 @@ pub fn Poset.compare(self, a: Size, b: Size) -> Comparison {
 // The items that aren't brought forward follow, as they are in the order. A position that's named
 // twice counts where it's first named. It panics if one of them isn't an item's.
 pub fn Poset.order_with_urgent(self, urgent: [Size]) -> List<Size> {
+  claim terminates
+  claim every position in urgent { position < @size() }
+  claim @is_valid_order(result)
+
   // As in `remove`, a `require` would give every caller a warning about a slow guard.
   if urgent.any(position => position >= @size()) { panic("there's no item at that position") }
 
-  bring_forward(@groups.relation, @groups.group_of, @order, urgent)
+  bring_forward(@groups, @order, urgent)
 }
 
 // The items in layers, lowest first. An item is in the first layer that's above everything less
@@ -418,6 +422,13 @@ pub spec fn Poset.is_at_most(self, a: Int, b: Int) -> Bool {
 // The same as `compare(a, b) == :equal`.
 pub spec fn Poset.is_equal(self, a: Int, b: Int) -> Bool {
   0 <= a < @size() and 0 <= b < @size() and @groups.group_of[a] == @groups.group_of[b]
+}
+
+// The list has every item once, and none before one that's less than it.
+pub spec fn Poset.is_valid_order(self, items: [Size]) -> Bool {
+  items.size == @size() and lists_each_once(items, @size()) and every later in 0..items.size {
+    every earlier in 0..later { not @is_less(items[later], items[earlier]) }
+  }
 }
 
 // Equal items are in the input's order.

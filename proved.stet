@@ -40,6 +40,13 @@ pub fn remove_in_range(edit found: Poset, edit items: List<Size>, positions: [Si
   found.remove(edit items, positions)
 }
 
+pub fn bring_forward_in_range(found: Poset, urgent: [Size]) -> List<Size> {
+  require every position in urgent { position < found.size() }
+  claim never panics
+
+  found.order_with_urgent(urgent)
+}
+
 // The claims about what's compared only see the calls of `ask`. This shows that there's no way
 // round that function, and that each call of it compares only once.
 claim before watched(_, _, _) inside discovery.ask { watched never called }

@@ -3,19 +3,31 @@
 // Each item has a turn: the urgent ones first, and then the rest as they are in the order. On its
 // turn an item is placed, but it first waits while the lesser items take their own turns early.
 
+part proofs/urgency
+
 import bitset { BitSet }
-import ./relation { Relation }
+import ./discovery { Groups }
+import ./order { is_among, puts_lesser_first }
+import ./relation { has_full_size, lists_each_once }
 
 // Returns every item of `order`, with each `urgent` one as early as the more urgent ones leave it
 // room to be.
-internal fn bring_forward(
-  relation: Relation,
-  group_of: [Size],
-  order: [Size],
-  urgent: [Size],
-) -> List<Size> {
+internal fn bring_forward(groups: Groups, order: [Size], urgent: [Size]) -> List<Size> {
+  proved require is_valid_order(groups, order), are_items(groups, urgent)
+  claim is_valid_order(groups, result) and follows_turns(groups, urgent + order, result)
+
   named = first_mentions(urgent)
-  turns = named + order
+  proof turns_are_ready(groups, order, named)
+  placed = take_turns(groups, named + order, named.size)
+  proof repeats_are_ignored(groups, order, urgent, named, placed)
+  placed
+}
+
+fn take_turns(groups: Groups, turns: [Size], named_count: Size) -> List<Size> {
+  proved require are_turns(groups, turns, named_count)
+  claim terminates
+  claim is_valid_order(groups, result) and follows_turns(groups, turns, result)
+
   var placed = List<Size>(), is_placed = BitSet.new(), turn: Size = 0
 
   // The turns of the items that are waiting, each of which is less than the one before.
@@ -25,36 +37,76 @@ internal fn bring_forward(
   // once for each group that's named, and not once for each item.
   var free_groups = BitSet.new()
 
-  while placed.size < order.size {
-    needed = next_needed(relation, group_of, turns, turn, is_placed, waiting.last())
-    if needed is some(next) and next < named.size and not free_groups.has(group_of[turns[next]]) {
+  loop {
+    invariant every item: Int { is_placed.has(item) == is_among(placed, item) }
+    invariant every item, group in groups.group_of {
+      if free_groups.has(group) { is_ready(groups, placed, item) }
+    }
+
+    invariant is_valid_start(groups, placed)
+    invariant is_at_turn(groups, turns, placed, waiting, turn)
+    invariant keeps_turns(groups, turns, placed, waiting, turn)
+    decreases (groups.group_of.size - placed.size, turns.size - turn)
+
+    proof pigeonhole_in_range(placed, item => item, 0, groups.group_of.size)
+    spec waiting_before = waiting
+    needed = next_needed(groups, turns, turn, is_placed, waiting.last())
+    spec end = needed else turns.size
+    proof skipping(groups, turns, placed, waiting, turn, end)
+    if needed is some(next)
+        and next < named_count
+        and not free_groups.has(groups.group_of[turns[next]]) {
+      proof holding(groups, turns, placed, waiting, next)
       waiting.push(next)
       turn = next + 1
     } else {
-      due = needed else waiting.pop() else panic("an item has no turn")
+      due = needed else waiting.pop() else break
+      proof {
+        if needed is none {
+          resuming(groups, turns, placed, waiting_before)
+        } else {
+          earlier_turns_are_done(groups, turns, placed, waiting, due)
+          holding(groups, turns, placed, waiting, due)
+        }
+
+        placing(groups, turns, placed, waiting, due)
+      }
+
       placed.push(turns[due])
       is_placed.add(turns[due])
-      free_groups.add(group_of[turns[due]])
+      free_groups.add(groups.group_of[turns[due]])
       turn = due + 1
     }
   }
 
+  proof has_full_size(placed, groups.group_of.size)
   placed
 }
 
 // Returns the first turn from `start` whose item is still to be placed, and is less than the one
 // that's `held` waiting, if there is one.
 fn next_needed(
-  relation: Relation,
-  group_of: [Size],
+  groups: Groups,
   turns: [Size],
   start: Size,
   is_placed: BitSet,
   held: Size?,
 ) -> Size? {
+  proved require are_items(groups, turns), held is not some(high) or high < turns.size
+  claim if result is some(turn) {
+    start <= turn < turns.size
+      and not is_placed.has(turns[turn])
+      and is_under(groups, turns, held, turn)
+  }
+
+  claim every turn in start..(result else turns.size) {
+    is_placed.has(turns[turn]) or not is_under(groups, turns, held, turn)
+  }
+
   for turn in start..turns.size {
     item = turns[turn]
-    if held is some(high) and not relation.is_less(group_of[item], group_of[turns[high]]) {
+    if held is some(high)
+        and not groups.relation.is_less(groups.group_of[item], groups.group_of[turns[high]]) {
       continue
     }
 
@@ -65,10 +117,63 @@ fn next_needed(
 }
 
 fn first_mentions(items: [Size]) -> List<Size> {
+  claim are_in_step(result, items)
+
   var seen = BitSet.new(), firsts = List<Size>()
-  for item in items {
+  for done, item in items {
+    invariant every other: Int { seen.has(other) == (place_in(items, other) < done) }
+    invariant every other: Int { seen.has(other) == is_among(firsts, other) }
+    invariant every j in 0..firsts.size {
+      every i in 0..j { place_in(items, firsts[i]) < place_in(items, firsts[j]) }
+    }
+
     if seen.add(item) { firsts.push(item) }
   }
 
   firsts
+}
+
+// Where an item first is in a list, or the list's size if it isn't there.
+pub spec fn place_in(items: [Size], item: Int) -> Int {
+  opaque
+
+  claim 0 <= result <= items.size and (result == items.size or items[result] == item)
+  claim every at in 0..result { items[at] != item }
+
+  items.find_where(other => other == item) else items.size
+}
+
+pub spec fn is_less(groups: Groups, a: Int, b: Int) -> Bool {
+  0 <= a < groups.group_of.size
+    and 0 <= b < groups.group_of.size
+    and groups.relation.below[groups.group_of[b]].has(groups.group_of[a])
+}
+
+pub spec fn are_items(groups: Groups, items: [Size]) -> Bool {
+  every item in items { item < groups.group_of.size }
+}
+
+// The list has every item once, and none before one that's less than it.
+pub spec fn is_valid_order(groups: Groups, items: [Size]) -> Bool {
+  items.size == groups.group_of.size
+    and lists_each_once(items, groups.group_of.size)
+    and puts_lesser_first(groups.relation, groups.group_of, items)
+}
+
+// Each item only comes after those that are less than it, and those that had to make way for an
+// item with an earlier turn.
+pub spec fn follows_turns(groups: Groups, turns: [Size], placed: [Size]) -> Bool {
+  every place, item in placed { is_prompt(groups, turns, placed, place, item) }
+}
+
+// Of the first `end` that are placed, all are less than the item, back to one with an earlier turn.
+pub spec fn is_prompt(groups: Groups, turns: [Size], placed: [Size], end: Int, item: Int) -> Bool {
+  opaque
+
+  require 0 <= end <= placed.size
+
+  every at in 0..end {
+    is_less(groups, placed[at], item)
+      or any later in at..end { place_in(turns, placed[later]) < place_in(turns, item) }
+  }
 }

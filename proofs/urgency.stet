@@ -1,0 +1,244 @@
+part of urgency
+
+// The lists have the same items, and `firsts` has them in the sequence of their first mentions.
+spec fn are_in_step(firsts: [Size], items: [Size]) -> Bool {
+  (every item: Int { is_among(firsts, item) == is_among(items, item) })
+    and every j in 0..firsts.size {
+      every i in 0..j { place_in(items, firsts[i]) < place_in(items, firsts[j]) }
+    }
+}
+
+// Every item has a turn, and once the named ones are past, no turn comes before a lesser item's.
+spec fn are_turns(groups: Groups, turns: [Size], named_count: Int) -> Bool {
+  named_count >= 0
+    and are_items(groups, turns)
+    and (every item in 0..groups.group_of.size { place_in(turns, item) < turns.size })
+    and every turn in named_count..turns.size {
+      every item in 0..groups.group_of.size {
+        if is_less(groups, item, turns[turn]) { place_in(turns, item) < turn }
+      }
+    }
+}
+
+spec fn is_under(groups: Groups, turns: [Size], held: Size?, turn: Int) -> Bool {
+  0 <= turn < turns.size
+    and (held is not some(high)
+      or (high < turns.size and is_less(groups, turns[turn], turns[high])))
+}
+
+// All that's less than the item has been placed.
+spec fn is_ready(groups: Groups, placed: [Size], item: Int) -> Bool {
+  every other in 0..groups.group_of.size {
+    if is_less(groups, other, item) { is_among(placed, other) }
+  }
+}
+
+spec fn is_valid_start(groups: Groups, placed: [Size]) -> Bool {
+  are_items(groups, placed)
+    and placed.all_distinct(item => item)
+    and puts_lesser_first(groups.relation, groups.group_of, placed)
+    and every item in placed { is_ready(groups, placed, item) }
+}
+
+// The waiting items descend, and an item whose turn has passed is placed unless one of them was
+// waiting then and didn't need it.
+spec fn is_at_turn(
+  groups: Groups,
+  turns: [Size],
+  placed: [Size],
+  waiting: [Size],
+  turn: Int,
+) -> Bool {
+  0 <= turn <= turns.size
+    and (every held in waiting { held < turn and not is_among(placed, turns[held]) })
+    and (every j in 0..waiting.size {
+      every i in 0..j {
+        waiting[i] < waiting[j] and is_less(groups, turns[waiting[j]], turns[waiting[i]])
+      }
+    })
+    and every past in 0..turn {
+      is_among(placed, turns[past]) or is_put_off(groups, turns, waiting, past)
+    }
+}
+
+spec fn is_put_off(groups: Groups, turns: [Size], waiting: [Size], turn: Int) -> Bool {
+  opaque
+
+  require 0 <= turn < turns.size
+
+  any held in waiting {
+    held <= turn and not is_less(groups, turns[turn], turns[held])
+  }
+}
+
+proof fn one_more_waits(groups: Groups, turns: [Size], waiting: [Size], held: Size, turn: Size) {
+  require turn < turns.size
+  claim is_put_off(groups, turns, waiting + [held], turn)
+    == (is_put_off(groups, turns, waiting, turn)
+      or (held <= turn and not is_less(groups, turns[turn], turns[held])))
+}
+
+// No item that's placed or waiting has been held up for nothing.
+spec fn keeps_turns(
+  groups: Groups,
+  turns: [Size],
+  placed: [Size],
+  waiting: [Size],
+  turn: Int,
+) -> Bool {
+  follows_turns(groups, turns, placed)
+    and (every held in waiting {
+      held < turns.size and is_prompt(groups, turns, placed, placed.size, turns[held])
+    })
+    and (placed.is_empty() or place_in(turns, placed[placed.size - 1]) < turn)
+}
+
+proof fn place_in_joined(front: [Size], back: [Size], item: Int) {
+  claim place_in(front + back, item)
+    == if is_among(front, item) { place_in(front, item) } else { front.size + place_in(back, item) }
+}
+
+proof fn none_is_less_than_itself(groups: Groups) {
+  claim every item, group in groups.group_of { not is_less(groups, item, item) } by {
+    prove groups.relation.ascending[groups.relation.rank(group)] == group
+  }
+}
+
+proof fn places_match(groups: Groups, order: [Size]) {
+  require is_valid_order(groups, order)
+  claim every place, item in order { place_in(order, item) == place }
+  claim every item in 0..groups.group_of.size { place_in(order, item) < order.size }
+}
+
+proof fn lesser_items_are_earlier(groups: Groups, order: [Size]) {
+  require is_valid_order(groups, order)
+  claim every low in 0..groups.group_of.size {
+    every high in 0..groups.group_of.size {
+      if is_less(groups, low, high) { place_in(order, low) < place_in(order, high) }
+    }
+  }
+
+  none_is_less_than_itself(groups)
+  places_match(groups, order)
+}
+
+proof fn turns_are_ready(groups: Groups, order: [Size], named: [Size]) {
+  require is_valid_order(groups, order), are_items(groups, named)
+  claim are_turns(groups, named + order, named.size)
+
+  lesser_items_are_earlier(groups, order)
+  places_match(groups, order)
+  prove every item in 0..groups.group_of.size {
+    place_in(named + order, item) <= named.size + place_in(order, item)
+  } by {
+    place_in_joined(named, order, item)
+  }
+
+  prove every turn in named.size..named.size + order.size {
+    every low in 0..groups.group_of.size {
+      if is_less(groups, low, order[turn - named.size]) { place_in(named + order, low) < turn }
+    }
+  }
+}
+
+proof fn repeats_are_ignored(
+  groups: Groups,
+  order: [Size],
+  urgent: [Size],
+  named: [Size],
+  placed: [Size],
+) {
+  require are_in_step(named, urgent), follows_turns(groups, named + order, placed)
+  claim follows_turns(groups, urgent + order, placed)
+}
+
+// The search can pass over items that are placed, or that the last one waiting doesn't need.
+proof fn skipping(
+  groups: Groups,
+  turns: [Size],
+  placed: [Size],
+  waiting: [Size],
+  turn: Int,
+  end: Int,
+) {
+  require is_at_turn(groups, turns, placed, waiting, turn), turn <= end <= turns.size
+  require keeps_turns(groups, turns, placed, waiting, turn)
+  require every past in turn..end {
+    is_among(placed, turns[past]) or not is_under(groups, turns, waiting.last(), past)
+  }
+
+  claim is_at_turn(groups, turns, placed, waiting, end)
+  claim keeps_turns(groups, turns, placed, waiting, end)
+}
+
+// The item on this turn is still to be placed, and is less than all that are waiting.
+spec fn is_needed(
+  groups: Groups,
+  turns: [Size],
+  placed: [Size],
+  waiting: [Size],
+  turn: Int,
+) -> Bool {
+  0 <= turn < turns.size
+    and not is_among(placed, turns[turn])
+    and every held in waiting { held < turn and is_less(groups, turns[turn], turns[held]) }
+}
+
+// Any lesser item that had an earlier turn would have been needed then. So would this one.
+proof fn earlier_turns_are_done(
+  groups: Groups,
+  turns: [Size],
+  placed: [Size],
+  waiting: [Size],
+  turn: Size,
+) {
+  require is_at_turn(groups, turns, placed, waiting, turn),
+    is_needed(groups, turns, placed, waiting, turn)
+  claim place_in(turns, turns[turn]) == turn
+  claim every past in 0..turn {
+    if is_less(groups, turns[past], turns[turn]) { is_among(placed, turns[past]) }
+  }
+}
+
+proof fn holding(groups: Groups, turns: [Size], placed: [Size], waiting: [Size], turn: Size) {
+  require is_at_turn(groups, turns, placed, waiting, turn),
+    is_needed(groups, turns, placed, waiting, turn)
+  require keeps_turns(groups, turns, placed, waiting, turn)
+  claim is_at_turn(groups, turns, placed, waiting + [turn], turn + 1)
+  claim keeps_turns(groups, turns, placed, waiting + [turn], turn + 1)
+
+  earlier_turns_are_done(groups, turns, placed, waiting, turn)
+  none_is_less_than_itself(groups)
+  prove is_prompt(groups, turns, placed, placed.size, turns[turn])
+  prove every past in 0..turn + 1 {
+    is_among(placed, turns[past]) or is_put_off(groups, turns, waiting + [turn], past)
+  } by {
+    one_more_waits(groups, turns, waiting, turn, past)
+  }
+}
+
+// Once the turns have run out, the last item waiting has nothing left to wait for.
+proof fn resuming(groups: Groups, turns: [Size], placed: [Size], waiting: [Size]) {
+  spec due = waiting[waiting.size - 1]
+  spec others = waiting[..waiting.size - 1]
+
+  require not waiting.is_empty(), is_at_turn(groups, turns, placed, waiting, turns.size)
+  require every item in 0..groups.group_of.size { place_in(turns, item) < turns.size }
+
+  claim is_at_turn(groups, turns, placed, others, due)
+    and is_needed(groups, turns, placed, others, due)
+  claim is_ready(groups, placed, turns[due])
+}
+
+proof fn placing(groups: Groups, turns: [Size], placed: [Size], waiting: [Size], turn: Size) {
+  require are_items(groups, turns), is_valid_start(groups, placed)
+  require is_at_turn(groups, turns, placed, waiting, turn),
+    is_needed(groups, turns, placed, waiting, turn)
+  require is_ready(groups, placed, turns[turn])
+  require follows_turns(groups, turns, placed),
+    is_prompt(groups, turns, placed, placed.size, turns[turn])
+  require every held in waiting { is_prompt(groups, turns, placed, placed.size, turns[held]) }
+  claim is_valid_start(groups, placed + [turns[turn]])
+  claim is_at_turn(groups, turns, placed + [turns[turn]], waiting, turn + 1)
+  claim keeps_turns(groups, turns, placed + [turns[turn]], waiting, turn + 1)
+}
