@@ -17,7 +17,7 @@ import ./layers { layer_numbers }
 import ./neighbors { are_neighbors, groups_just_above, groups_just_below }
 import ./order { are_members, is_first_free, puts_lesser_first, stable_order }
 import ./relation { lists_each_once }
-import ./urgency { bring_forward }
+import ./urgency { bring_forward, is_no_later, place_in }
 
 pub type Comparison = comparison.Comparison
 pub type Inconsistent = discovery.Inconsistent
@@ -268,10 +268,35 @@ pub fn Poset.order_with_urgent(self, urgent: [Size]) -> List<Size> {
   claim every position in urgent { position < @size() }
   claim @is_valid_order(result)
 
+  // The named items pick their places in turn, and then the others do, as they come in the order.
+  claim every other: List<Size> {
+    if @is_valid_order(other) { is_no_later(result, other, urgent + @order) }
+  }
+
+  // After an item that isn't brought forward there are only others like it, as in the order.
+  claim every later, second in result {
+    every first in result[..later] {
+      if not @is_brought_forward(urgent, first) {
+        not @is_brought_forward(urgent, second)
+          and place_in(@order, first) < place_in(@order, second)
+      }
+    }
+  }
+
+  claim if urgent.is_empty() { result == @order }
+
   // As in `remove`, a `require` would give every caller a warning about a slow guard.
   if urgent.any(position => position >= @size()) { panic("there's no item at that position") }
 
-  bring_forward(@groups, @order, urgent)
+  placed = bring_forward(@groups, @order, urgent)
+  prove every other: List<Size> {
+    if @is_valid_order(other) { is_no_later(placed, other, urgent + @order) }
+  } by {
+    urgency.none_is_earlier(@groups, urgent + @order, placed, other)
+  }
+
+  proof urgency.the_rest_follow(@groups, @order, urgent, placed)
+  placed
 }
 
 // The items in layers, lowest first. An item is in the first layer that's above everything less
@@ -429,6 +454,11 @@ pub spec fn Poset.is_valid_order(self, items: [Size]) -> Bool {
   items.size == @size() and lists_each_once(items, @size()) and every later in 0..items.size {
     every earlier in 0..later { not @is_less(items[later], items[earlier]) }
   }
+}
+
+// The item is named as urgent, or is less than one that is.
+pub spec fn Poset.is_brought_forward(self, urgent: [Size], item: Int) -> Bool {
+  urgency.is_called_for(@groups, urgent, item)
 }
 
 // Equal items are in the input's order.

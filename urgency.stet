@@ -160,6 +160,30 @@ pub spec fn is_valid_order(groups: Groups, items: [Size]) -> Bool {
     and puts_lesser_first(groups.relation, groups.group_of, items)
 }
 
+// The item is one of these, or is less than one.
+pub spec fn is_called_for(groups: Groups, items: [Size], item: Int) -> Bool {
+  opaque
+
+  any other in items { other == item or is_less(groups, item, other) }
+}
+
+// The first of the `turns` that has different places in the two lists is earlier in `placed`.
+pub spec fn is_no_later(placed: [Size], other: [Size], turns: [Size]) -> Bool {
+  opaque
+
+  every turn, item in turns {
+    if agree_before(placed, other, turns, turn) { place_in(placed, item) <= place_in(other, item) }
+  }
+}
+
+pub spec fn agree_before(placed: [Size], other: [Size], turns: [Size], end: Int) -> Bool {
+  require end <= turns.size
+
+  every turn in 0..end {
+    place_in(placed, turns[turn]) == place_in(other, turns[turn])
+  }
+}
+
 // Each item only comes after those that are less than it, and those that had to make way for an
 // item with an earlier turn.
 pub spec fn follows_turns(groups: Groups, turns: [Size], placed: [Size]) -> Bool {

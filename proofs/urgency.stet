@@ -242,3 +242,160 @@ proof fn placing(groups: Groups, turns: [Size], placed: [Size], waiting: [Size],
   claim is_at_turn(groups, turns, placed + [turns[turn]], waiting, turn + 1)
   claim keeps_turns(groups, turns, placed + [turns[turn]], waiting, turn + 1)
 }
+
+// No valid order has an item earlier without moving one that has an earlier turn.
+pub proof fn none_is_earlier(groups: Groups, turns: [Size], placed: [Size], other: [Size]) {
+  require is_valid_order(groups, placed), is_valid_order(groups, other)
+  require are_items(groups, turns), follows_turns(groups, turns, placed)
+  claim is_no_later(placed, other, turns)
+
+  prove every turn, item in turns {
+    if agree_before(placed, other, turns, turn) { place_in(placed, item) <= place_in(other, item) }
+  } by {
+    places_match(groups, placed)
+    has_same_ahead(groups, turns, placed, other, turn)
+    needs_room(groups, placed, other, place_in(placed, item), place_in(other, item))
+  }
+}
+
+// The first `count` items of `placed` all come before this place in `other`.
+spec fn are_ahead(placed: [Size], other: [Size], count: Int, place: Int) -> Bool {
+  require count <= placed.size
+
+  every at in 0..count { place_in(other, placed[at]) < place }
+}
+
+proof fn needs_room(groups: Groups, placed: [Size], other: [Size], count: Int, place: Int) {
+  require is_valid_order(groups, placed), 0 <= count <= placed.size, 0 <= place <= other.size
+  require are_ahead(placed, other, count, place)
+  claim count <= place
+  claim if count == place {
+    every at in count..placed.size { place_in(other, placed[at]) >= place }
+  }
+
+  pigeonhole_in_range(placed[..count], item => place_in(other, item), 0, place)
+}
+
+// Whatever comes before this turn's item in `placed` has to come before it in `other` too.
+proof fn has_same_ahead(groups: Groups, turns: [Size], placed: [Size], other: [Size], turn: Int) {
+  spec item = turns[turn]
+
+  require is_valid_order(groups, placed), is_valid_order(groups, other), 0 <= turn < turns.size
+  require are_items(groups, turns), follows_turns(groups, turns, placed)
+  require agree_before(placed, other, turns, turn)
+  decreases turn
+
+  claim are_ahead(placed, other, place_in(placed, item), place_in(other, item))
+
+  places_match(groups, placed)
+  lesser_items_are_earlier(groups, other)
+  prove every later in 0..place_in(placed, item) {
+    if place_in(turns, placed[later]) < turn {
+      are_ahead(placed, other, later + 1, place_in(other, item))
+    }
+  } by {
+    has_same_ahead(groups, turns, placed, other, place_in(turns, placed[later]))
+    prove are_ahead(placed, other, later + 1, later + 1)
+    needs_room(groups, placed, other, later + 1, later + 1)
+  }
+
+  prove is_prompt(groups, turns, placed, place_in(placed, item), item)
+}
+
+// An item only comes before another if that one calls for it, or one with an earlier turn does.
+proof fn is_ahead_for_a_reason(
+  groups: Groups,
+  turns: [Size],
+  placed: [Size],
+  first: Int,
+  second: Int,
+) {
+  require follows_turns(groups, turns, placed), 0 <= first <= second < placed.size
+  require place_in(turns, placed[second]) < turns.size
+  decreases place_in(turns, placed[second])
+  claim any turn in 0..place_in(turns, placed[second]) + 1 {
+    turns[turn] == placed[first] or is_less(groups, placed[first], turns[turn])
+  }
+
+  prove is_prompt(groups, turns, placed, second, placed[second])
+  prove every later in first..second {
+    if place_in(turns, placed[later]) < place_in(turns, placed[second]) {
+      any turn in 0..place_in(turns, placed[second]) {
+        turns[turn] == placed[first] or is_less(groups, placed[first], turns[turn])
+      }
+    }
+  } by {
+    is_ahead_for_a_reason(groups, turns, placed, first, later)
+  }
+}
+
+pub proof fn the_rest_follow(groups: Groups, order: [Size], urgent: [Size], placed: [Size]) {
+  require is_valid_order(groups, order), is_valid_order(groups, placed), are_items(groups, urgent)
+  require follows_turns(groups, urgent + order, placed)
+  claim every later in 0..placed.size {
+    every earlier in 0..later {
+      if not is_called_for(groups, urgent, placed[earlier]) {
+        not is_called_for(groups, urgent, placed[later])
+          and place_in(order, placed[earlier]) < place_in(order, placed[later])
+      }
+    }
+  } by {
+    pair_follows(groups, order, urgent, placed, earlier, later)
+  }
+
+  claim if urgent.is_empty() { placed == order } by { nothing_moves(groups, order, urgent, placed) }
+}
+
+proof fn nothing_moves(groups: Groups, order: [Size], urgent: [Size], placed: [Size]) {
+  require is_valid_order(groups, order), is_valid_order(groups, placed), urgent.is_empty()
+  require follows_turns(groups, urgent + order, placed)
+  claim placed == order
+
+  prove every later in 0..placed.size {
+    every earlier in 0..later {
+      place_in(order, placed[earlier]) < place_in(order, placed[later])
+    }
+  } by {
+    pair_follows(groups, order, urgent, placed, earlier, later)
+  }
+
+  places_match(groups, order)
+  places_match(groups, placed)
+  prove every at in 0..placed.size { placed.has(placed[at]) and order.has(placed[at]) }
+  prove every at in 0..order.size { order.has(order[at]) and placed.has(order[at]) }
+
+  same_members_sorted(placed, order, (a, b) => place_in(order, a) < place_in(order, b))
+}
+
+proof fn pair_follows(
+  groups: Groups,
+  order: [Size],
+  urgent: [Size],
+  placed: [Size],
+  earlier: Int,
+  later: Int,
+) {
+  spec turns = urgent + order
+
+  require is_valid_order(groups, order), is_valid_order(groups, placed), are_items(groups, urgent)
+  require follows_turns(groups, turns, placed), 0 <= earlier < later < placed.size
+  require not is_called_for(groups, urgent, placed[earlier])
+
+  claim not is_called_for(groups, urgent, placed[later])
+  claim place_in(order, placed[earlier]) < place_in(order, placed[later])
+
+  places_match(groups, placed)
+  lesser_items_are_earlier(groups, placed)
+  prove every named in urgent { place_in(placed, named) < earlier } by {
+    place_in_joined(urgent, order, named)
+    if place_in(placed, named) >= earlier {
+      is_ahead_for_a_reason(groups, turns, placed, earlier, place_in(placed, named))
+    }
+  }
+
+  prove not is_called_for(groups, urgent, placed[later])
+  places_match(groups, order)
+  lesser_items_are_earlier(groups, order)
+  place_in_joined(urgent, order, placed[later])
+  is_ahead_for_a_reason(groups, turns, placed, earlier, later)
+}

@@ -39,11 +39,21 @@ fn replace_oldest(edit sorted: Poset, edit frames: List<Frame>, frame: Frame) {
   sorted.remove(edit frames, [0])
 }
 
+fn work_list(sorted: Poset, first: Size) -> List<Size> {
+  require first < sorted.size()
+  claim never panics
+  claim terminates
+  claim result.size == sorted.size() and sorted.is_valid_order(result)
+
+  sorted.order_with_urgent([first])
+}
+
 fn main() {
   var frames: List<Frame> = [Frame { width: 2, height: 3 }]
   var sorted = poset.sort(frames, by_size)
   replace_oldest(edit sorted, edit frames, Frame { width: 4, height: 1 })
   Console.print("{stack(frames).chains}")
+  Console.print("{work_list(sorted, 0)}")
 }
 END
 
