@@ -122,10 +122,6 @@ fn first_mentions(items: [Size]) -> List<Size> {
   var seen = BitSet.new(), firsts = List<Size>()
   for done, item in items {
     invariant every other: Int { seen.has(other) == (place_in(items, other) < done) }
-    invariant every other: Int { seen.has(other) == is_among(firsts, other) }
-    invariant every j in 0..firsts.size {
-      every i in 0..j { place_in(items, firsts[i]) < place_in(items, firsts[j]) }
-    }
 
     if seen.add(item) { firsts.push(item) }
   }

@@ -40,8 +40,7 @@ spec fn is_valid_start(groups: Groups, placed: [Size]) -> Bool {
     and every item in placed { is_ready(groups, placed, item) }
 }
 
-// The waiting items descend, and an item whose turn has passed is placed unless one of them was
-// waiting then and didn't need it.
+// The waiting items descend, and each item whose turn has passed is placed or put off.
 spec fn is_at_turn(
   groups: Groups,
   turns: [Size],
@@ -61,6 +60,7 @@ spec fn is_at_turn(
     }
 }
 
+// An item was waiting when this turn came, and didn't need the turn's item.
 spec fn is_put_off(groups: Groups, turns: [Size], waiting: [Size], turn: Int) -> Bool {
   opaque
 
@@ -69,13 +69,6 @@ spec fn is_put_off(groups: Groups, turns: [Size], waiting: [Size], turn: Int) ->
   any held in waiting {
     held <= turn and not is_less(groups, turns[turn], turns[held])
   }
-}
-
-proof fn one_more_waits(groups: Groups, turns: [Size], waiting: [Size], held: Size, turn: Size) {
-  require turn < turns.size
-  claim is_put_off(groups, turns, waiting + [held], turn)
-    == (is_put_off(groups, turns, waiting, turn)
-      or (held <= turn and not is_less(groups, turns[turn], turns[held])))
 }
 
 // No item that's placed or waiting has been held up for nothing.
@@ -119,7 +112,6 @@ proof fn lesser_items_are_earlier(groups: Groups, order: [Size]) {
   }
 
   none_is_less_than_itself(groups)
-  places_match(groups, order)
 }
 
 proof fn turns_are_ready(groups: Groups, order: [Size], named: [Size]) {
@@ -127,20 +119,9 @@ proof fn turns_are_ready(groups: Groups, order: [Size], named: [Size]) {
   claim are_turns(groups, named + order, named.size)
 
   lesser_items_are_earlier(groups, order)
-  places_match(groups, order)
-  prove every item in 0..groups.group_of.size {
-    place_in(named + order, item) <= named.size + place_in(order, item)
-  } by {
-    place_in_joined(named, order, item)
-  }
-
-  prove every turn in named.size..named.size + order.size {
-    every low in 0..groups.group_of.size {
-      if is_less(groups, low, order[turn - named.size]) { place_in(named + order, low) < turn }
-    }
-  }
 }
 
+// Dropping the repeats moves the turns up, but leaves them in the same sequence.
 proof fn repeats_are_ignored(
   groups: Groups,
   order: [Size],
@@ -207,14 +188,7 @@ proof fn holding(groups: Groups, turns: [Size], placed: [Size], waiting: [Size],
   claim is_at_turn(groups, turns, placed, waiting + [turn], turn + 1)
   claim keeps_turns(groups, turns, placed, waiting + [turn], turn + 1)
 
-  earlier_turns_are_done(groups, turns, placed, waiting, turn)
   none_is_less_than_itself(groups)
-  prove is_prompt(groups, turns, placed, placed.size, turns[turn])
-  prove every past in 0..turn + 1 {
-    is_among(placed, turns[past]) or is_put_off(groups, turns, waiting + [turn], past)
-  } by {
-    one_more_waits(groups, turns, waiting, turn, past)
-  }
 }
 
 // Once the turns have run out, the last item waiting has nothing left to wait for.
@@ -252,7 +226,6 @@ pub proof fn none_is_earlier(groups: Groups, turns: [Size], placed: [Size], othe
   prove every turn, item in turns {
     if agree_before(placed, other, turns, turn) { place_in(placed, item) <= place_in(other, item) }
   } by {
-    places_match(groups, placed)
     has_same_ahead(groups, turns, placed, other, turn)
     needs_room(groups, placed, other, place_in(placed, item), place_in(other, item))
   }
@@ -287,7 +260,6 @@ proof fn has_same_ahead(groups: Groups, turns: [Size], placed: [Size], other: [S
 
   claim are_ahead(placed, other, place_in(placed, item), place_in(other, item))
 
-  places_match(groups, placed)
   lesser_items_are_earlier(groups, other)
   prove every later in 0..place_in(placed, item) {
     if place_in(turns, placed[later]) < turn {
@@ -295,7 +267,6 @@ proof fn has_same_ahead(groups: Groups, turns: [Size], placed: [Size], other: [S
     }
   } by {
     has_same_ahead(groups, turns, placed, other, place_in(turns, placed[later]))
-    prove are_ahead(placed, other, later + 1, later + 1)
     needs_room(groups, placed, other, later + 1, later + 1)
   }
 
@@ -317,7 +288,6 @@ proof fn is_ahead_for_a_reason(
     turns[turn] == placed[first] or is_less(groups, placed[first], turns[turn])
   }
 
-  prove is_prompt(groups, turns, placed, second, placed[second])
   prove every later in first..second {
     if place_in(turns, placed[later]) < place_in(turns, placed[second]) {
       any turn in 0..place_in(turns, placed[second]) {
@@ -359,14 +329,11 @@ proof fn nothing_moves(groups: Groups, order: [Size], urgent: [Size], placed: [S
     pair_follows(groups, order, urgent, placed, earlier, later)
   }
 
-  places_match(groups, order)
-  places_match(groups, placed)
-  prove every at in 0..placed.size { placed.has(placed[at]) and order.has(placed[at]) }
-  prove every at in 0..order.size { order.has(order[at]) and placed.has(order[at]) }
-
   same_members_sorted(placed, order, (a, b) => place_in(order, a) < place_in(order, b))
 }
 
+// No urgent item calls for the earlier item, so they all come before it. Only its turn in the order
+// can then have put it ahead of the later one.
 proof fn pair_follows(
   groups: Groups,
   order: [Size],
@@ -385,7 +352,6 @@ proof fn pair_follows(
   claim place_in(order, placed[earlier]) < place_in(order, placed[later])
 
   places_match(groups, placed)
-  lesser_items_are_earlier(groups, placed)
   prove every named in urgent { place_in(placed, named) < earlier } by {
     place_in_joined(urgent, order, named)
     if place_in(placed, named) >= earlier {
@@ -393,9 +359,5 @@ proof fn pair_follows(
     }
   }
 
-  prove not is_called_for(groups, urgent, placed[later])
-  places_match(groups, order)
-  lesser_items_are_earlier(groups, order)
-  place_in_joined(urgent, order, placed[later])
   is_ahead_for_a_reason(groups, turns, placed, earlier, later)
 }
