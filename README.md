@@ -1,6 +1,6 @@
 # poset
 
-Sorts items that can't all be compared, such as boxes that fit inside one another or sets that contain one another. An ordinary sort quietly scrambles those. You pass the items and a comparison that answers `:less`, `:greater`, `:equal` or `:incomparable`, and get an order, layers, each item's neighbors, the fewest chains and a largest set of mutually incomparable items. You can then add and remove items without sorting again.
+Sorts items that can't all be compared, such as boxes that fit inside one another or sets that contain one another. An ordinary sort quietly scrambles those. You pass the items and a comparison that answers `:less`, `:greater`, `:equal` or `:incomparable`, and get an order, layers, each item's neighbors, the fewest chains and a largest set of mutually incomparable items. You can then bring urgent items forward, and add and remove items, without sorting again.
 
 Add this folder to your project with `stet add DIR local/poset`, and then:
 
@@ -17,6 +17,9 @@ fn main() {
   // Results are positions in `numbers`.
   Console.print("{sorted.order.map(at => numbers[at])}")          // [2, 3, 9, 4, 6, 12]
   Console.print("{sorted.just_below(0).map(at => numbers[at])}")  // [4, 6]
+
+  // The 6, at position 5, is urgent. It still has to follow the 2 and the 3.
+  Console.print("{sorted.order_with_urgent([5]).map(at => numbers[at])}")  // [2, 3, 6, 9, 4, 12]
 
   cover = sorted.cover()
   for chain in cover.chains { Console.print("{chain.map(at => numbers[at])}") }
@@ -41,6 +44,7 @@ demo/main.stet is a longer example, which packs boxes.
 | `poset.sort(items, compare)` | A `Poset`. Only this and `add` make comparisons. |
 | `Comparison.of(is_at_most, is_at_least)` | A comparison's answer, from a test such as "fits inside" tried both ways. |
 | `order` | Every item, with none before one that's less than it. Each place goes to the earliest item of the input that can have it. |
+| `order_with_urgent(urgent)` | The order, with the items at these positions as early as they can be, the most urgent first. |
 | `layers()` | The items with nothing less than them, then those with only these below, and so on. |
 | `just_above(item)`, `just_below(item)` | The greater or lesser items with nothing in between. |
 | `cover()` | The fewest ascending `chains` that hold everything, and as many mutually `incomparable` items. |
@@ -50,6 +54,15 @@ demo/main.stet is a longer example, which packs boxes.
 | `remove(edit items, positions)` | Takes the items at these positions, one or several, out of `items` and the result. |
 
 A comparison is *consistent* if it always answers, swapping its arguments swaps less with greater, and whenever a is at most b and b is at most c, a is at most c. It may fail, and `sort` then fails with that failure. If an answer contradicts earlier ones, `sort` fails with `Inconsistent`. It can't notice a contradiction in a pair that it skipped, so it isn't a way to check a comparison.
+
+## Bringing urgent items forward
+`order_with_urgent` takes positions, most urgent first, and returns a new list of every position. It compares nothing, leaves the result as it is and remembers nothing.
+
+- Still no item comes before one that's less than it. So whatever is less than an urgent item comes forward with it, even a less urgent one.
+- Each named item comes as early as it can without delaying a more urgent one. In the example, naming the 12 and then the 6 gives 2, 3, 6, 4, 12, 9.
+- The items that aren't brought forward follow, as they are in `order`. Unnamed items that do come forward keep that sequence too, except where an urgent item needs some of them sooner.
+- Naming an item doesn't name those equal to it, so it passes them.
+- A position that's named twice counts where it's first named. One that isn't an item's panics.
 
 ## Adding and removing
 Give each call the list that the result is for, and give `add` the comparison that it was sorted by. A list of the wrong length panics, but a list that you've rearranged or edited yourself can't be noticed. Afterwards every call speaks of the current list, and a copy of the result from before still answers for the list as it was.
@@ -75,6 +88,8 @@ Items are placed one at a time, so the count also depends on the input's order. 
 It keeps a table of every two different items, so it suits up to some tens of thousands of those. Memory grows with their square, to about 40 MB for 10,000 and 700 MB for 40,000. Time grows with their square too, and nearer their cube if most pairs have to be compared: two wide layers of 40,000 items take about three minutes.
 
 Equal items share a row of that table, so there can be millions of them. `sort` then takes time in proportion to all the items times the different ones: a million items of 1,000 kinds take about 4 s. Asking for an item's neighbors takes time for each different item, and for each neighbor that it lists.
+
+Bringing 100 of those 10,000 items forward takes about 1 to 3 ms, and naming all of them under 0.5 s. The time is in proportion to all the items times the different ones that are named. Among a million items of 1,000 kinds, naming 100 takes about 0.6 s, and naming a million about 13 s.
 
 A change to those 10,000 items takes this much, with `order` brought up to date:
 
@@ -107,10 +122,14 @@ With any comparison, about what's asked:
 
 With any comparison, about the result, changed or not, where "less" and "equal" are what its `compare` says:
 - The order has every item once, and each place goes to the earliest item with nothing less than it left to place.
+- With urgent items brought forward, the list has every item once, and none before one that's less than it. No other such list has a named item earlier while leaving the more urgent ones in their places. The same goes for each unnamed item, counting those as less urgent, in the order's sequence, so only one list fits.
+- In that list, the items that are neither named nor less than a named one come last, in the order's sequence. Naming nothing gives the order. The call never returns if a position isn't an item's.
 - The layers have every item once. None is empty, and each is in the input's order. Whatever is less than an item is in a lower layer, and above the first layer, each item has something less in the layer just below.
 - An item's neighbors are exactly those with nothing in between.
 - The chains have every item once, and each ascends. The incomparable items are mutually incomparable, and are one from each chain, in the chains' order. No other chains are fewer, and no other such set is larger.
 - Equal items share a layer, a chain and their neighbors, and aren't each other's neighbors. They keep the input's order, in the order and in their chain, and only the first of them can be in the incomparable set.
+
+`order_with_urgent` can't compare anything or change the result, and the compiler sees to that: it isn't given the comparison, a result doesn't keep one, and it only reads the result.
 
 And nothing panics or hangs: not `sort` or `add`, whatever the comparison answers and whenever it fails, nor any other call on the result. That's so long as the positions are items' and the list has the right length.
 
@@ -122,7 +141,7 @@ And nothing panics or hangs: not `sort` or `add`, whatever the comparison answer
 - Each claim about a change is about one call, and leaves what the next call's claims need. proved.stet proves that for a sort, a removal and an addition in a row. They take it that you pass the same list and the same comparison each time.
 - The claims of Stet's `bitset` package and standard library are assumed.
 
-`stet add` still reports 55 unproved guards, 2 calls of `panic` and 4 loops that may not terminate, since it doesn't look at claims. One `panic` is for removing a position that isn't an item's. The claims rule out the rest, and the guards stay in the program as checks. `stet prove deps` proves all of the claims in your project, and test/importer_claims.sh shows how to rely on them in your own.
+`stet add` still reports 62 unproved guards, 3 calls of `panic` and 5 loops that may not terminate, since it doesn't look at claims. Two of the panics are for a position that isn't an item's, in `remove` and `order_with_urgent`. The claims rule out the rest, and the guards stay in the program as checks. `stet prove deps` proves all of the claims in your project, and test/importer_claims.sh shows how to rely on them in your own.
 
 ## What's only tested
 - That `sort` and `add` fail with `Inconsistent` just when an answer contradicts the earlier ones, and name that answer. Every question is checked against a plain model, for up to 80 items.
@@ -130,7 +149,8 @@ And nothing panics or hangs: not `sort` or `add`, whatever the comparison answer
 - That they stop at the comparison's first failure, and fail with it.
 - That `add` asks just what a fresh sort would ask about the new items. So sorting part of a list and adding the rest takes the same comparisons as sorting it whole.
 - That among 10,000 boxes, changing one takes under a quarter of a sort's time, and changing 100 under half. And that time, memory and comparisons don't creep up over 100,000 rounds of adding and removing (test/churn.stet).
+- That among 10,000 boxes, bringing 100 forward takes under a quarter of a sort's time (test/churn.stet).
 - How few comparisons it takes, beyond asking nothing that's settled. There are limits for a few shapes of order, and for 5,000 boxes.
-- That repeats stay cheap. Three million items of up to four kinds have a limit on their time.
+- That repeats stay cheap. Three million items of up to four kinds have a limit on their time, even when all of them are named as urgent.
 - That asking about a position past the last item panics, and so does a list of the wrong length. That's checked at run time on every call.
 - That another project can add the package, get the output that the example above shows, and prove claims that rest on the package's.
