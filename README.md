@@ -117,12 +117,12 @@ With any comparison, about a change:
 
 With any comparison, about what's asked:
 - No pair is compared twice, either way round. The first argument is always the later item of the input, so no item is compared with itself. In `add` it's always a new item, so no pair from an earlier call comes up again.
-- No pair is compared that the earlier answers settle. Before each question, there are two consistent orders that give every answer so far and differ on that pair. For `add`, they give that call's answers, and have the list's earlier items standing as the result did.
+- No pair is compared that the earlier answers settle: each pair that's asked about could still stand in more than one way. For `add`, what's proved counts that call's answers and how the items already in the list stand. Answers about removed items are only covered by tests.
 - If `sort` or `add` succeeds, the comparison never failed, and the result agrees with every answer that it gave.
 
-With any comparison, about the result, changed or not, where "less" and "equal" are what its `compare` says:
+With any comparison, about the result, changed or not. Here "less" and "equal" are what the result's `compare` says:
 - The order has every item once, and each place goes to the earliest item with nothing less than it left to place.
-- With urgent items brought forward, the list has every item once, and none before one that's less than it. No other such list has a named item earlier while leaving the more urgent ones in their places. The same goes for each unnamed item, counting those as less urgent, in the order's sequence, so only one list fits.
+- With urgent items brought forward, the list has every item once, and none before one that's less than it. Within that rule, each named item is as early as it can be without moving a more urgent one. The unnamed items then pick their places in the same way, in the order's sequence.
 - In that list, the items that are neither named nor less than a named one come last, in the order's sequence. Naming nothing gives the order. The call never returns if a position isn't an item's.
 - The layers have every item once. None is empty, and each is in the input's order. Whatever is less than an item is in a lower layer, and above the first layer, each item has something less in the layer just below.
 - An item's neighbors are exactly those with nothing in between.
@@ -134,19 +134,20 @@ With any comparison, about the result, changed or not, where "less" and "equal" 
 And nothing panics or hangs: not `sort` or `add`, whatever the comparison answers and whenever it fails, nor any other call on the result. That's so long as the positions are items' and the list has the right length.
 
 ### Where the proofs stop
-- `sort`, `add` and `remove` are generic, so their proofs are checked for the items and comparisons that this project passes them. One of those is an arbitrary table of answers and failures (proved.stet), and that's the one for which they're proved not to panic or hang. No pair is asked twice, so any comparison's answers fit such a table.
+- That your comparison is consistent is up to you. If it isn't, `sort` and `add` may still succeed, and put an item before one that your comparison calls less. One that only knows a job's direct prerequisites usually isn't consistent, and nor is one that calls close numbers equal.
+- `sort`, `add` and `remove` are proved for the item types and comparisons that this project passes them, and not for yours. One of those comparisons looks up its answers and failures in a table that can hold anything (proved.stet), and that's the one for which they're proved not to panic or hang. No pair is asked twice, so such a table can stand in for any comparison, even one that keeps state or asks a person. That last step is reasoning, and the prover doesn't check it.
 - Your comparison can still panic or hang by itself, and memory can run out. So could the stack, though the one recursion halves a list at each level.
 - That a call ends says nothing of how long it takes.
-- The claims about what's asked are on one private function, `ask`. A rule in proved.stet shows that the comparison is only called there, once for each call, and `sort` and `add` claim that each answer from there is the comparison's own, for those two items in that order. That last claim is about the calls that succeed.
-- Each claim about a change is about one call, and leaves what the next call's claims need. proved.stet proves that for a sort, a removal and an addition in a row. They take it that you pass the same list and the same comparison each time.
+- The rules about what's asked are proved of one private function, `ask`, which is proved to be the only way to the comparison. That each of its answers is the comparison's own, for those two items in that order, is only proved for a `sort` or an `add` that succeeds.
+- Changes are proved one call at a time, and each call leaves what the next one needs. proved.stet joins them up for a sort, a removal and an addition in a row. You have to pass the same comparison each time, and the list as the last call left it.
 - The claims of Stet's `bitset` package and standard library are assumed.
 
-`stet add` still reports 62 unproved guards, 3 calls of `panic` and 5 loops that may not terminate, since it doesn't look at claims. Two of the panics are for a position that isn't an item's, in `remove` and `order_with_urgent`. The claims rule out the rest, and the guards stay in the program as checks. `stet prove deps` proves all of the claims in your project, and test/importer_claims.sh shows how to rely on them in your own.
+`stet add` still reports 62 unproved guards, 3 calls of `panic` and 5 loops that may not terminate, since it doesn't look at claims. Two of the panics are for a position that isn't an item's, in `remove` and `order_with_urgent`. The claims rule out the rest, and the guards stay in the program as checks. Run `stet prove deps` in your project to prove this package's claims again there. test/importer_claims.sh shows how your own claims can rely on them.
 
 ## What's only tested
 - That `sort` and `add` fail with `Inconsistent` just when an answer contradicts the earlier ones, and name that answer. Every question is checked against a plain model, for up to 80 items.
 - That `add` asks nothing that's settled even when the answers about removed items are counted too. The same model checks that.
-- That they stop at the comparison's first failure, and fail with it.
+- That `sort` and `add` stop at the comparison's first failure, and fail with it.
 - That `add` asks just what a fresh sort would ask about the new items. So sorting part of a list and adding the rest takes the same comparisons as sorting it whole.
 - That among 10,000 boxes, changing one takes under a quarter of a sort's time, and changing 100 under half. And that time, memory and comparisons don't creep up over 100,000 rounds of adding and removing (test/churn.stet).
 - That among 10,000 boxes, bringing 100 forward takes under a quarter of a sort's time (test/churn.stet).
