@@ -156,3 +156,56 @@ fn check_changes(seed: u64, wrong_percent: Int) {
 test "an addition asks nothing that's settled, and reports just the contradictions" (seed: u64) {
   check_changes(seed, wrong_percent: each(0, 20))
 }
+
+// Holds a checked sort of `count` items to the model, whatever `reply` says.
+fn check_every_pair(count: Size, reply: fn(Size, Size, [Comparison]) -> Comparison) {
+  var facts = Facts.new(count), contradiction: Inconsistent? = none
+  var answers = Map<(Size, Size), Comparison>()
+  items = positions(count)
+  found = poset.sort(items, (first, second) => {
+    expect contradiction is none and second < first and not answers.has((first, second))
+
+    possible = facts.possible(first, second)
+    answer = reply(first, second, possible)
+    if not possible.has(answer) { contradiction = Inconsistent { first, second, answer } }
+    facts.record(first, second, answer)
+    answers[(first, second)] = answer
+    answer
+  }) catch Inconsistent(reported) {
+    expect contradiction == reported
+    return
+  }
+
+  expect contradiction is none and answers.size == count * (count - 1) / 2
+  for (a, b), answer in answers { expect found.compare(a, b) == answer }
+
+  ordinary = poset.sort(items, (a, b) => answers.get((a, b)) else panic("every pair was asked"))
+  expect found.order == ordinary.order and found.cover() == ordinary.cover()
+}
+
+test "a checked sort of four items asks every pair, or stops at the first contradiction" {
+  for table in 0..4.pow(6) {
+    check_every_pair(4, (a, b, _) => Comparison.all[(table >> (a * (a - 1) + 2 * b)) & 3])
+  }
+}
+
+test "the same holds of more items, and a comparison that's seldom or never wrong" (seed: u64) {
+  var rng = random.new(seed)
+  wrong_percent = each(0, 1, 10)
+  check_every_pair(16, (_, _, possible) => {
+    if rng.below(100) < wrong_percent {
+      Comparison.all[rng.below(4)]
+    } else {
+      possible[rng.below(possible.size)]
+    }
+  })
+}
+
+test "the same holds of longer lists, with one answer changed or none" {
+  sets = each(many_sets(1)[..70].list(), sparse_order(1))
+  wrong: (Size, Size) = each((0, 0), (40, 39), (59, 0), (69, 66))
+  check_every_pair(sets.size, (a, b, _) => {
+    answer = by_inclusion(sets[a], sets[b])
+    if (a, b) == wrong { Comparison.all[(Int(answer) + 1) % 4] } else { answer }
+  })
+}
