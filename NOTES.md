@@ -8,7 +8,7 @@ These hold of a changed result as they do of a fresh one, and the input is then 
 
 1. Every item appears exactly once in the order, once in the layers and once in the chains.
 2. With a consistent comparison, no item comes before one that is less than it, in the order or with urgent items brought forward. In the order, each place goes to the earliest item that's free to take it, so `[big, other, small]` becomes `[other, small, big]`.
-3. Across a sort and every successful change, no pair is compared twice, either way round, and no pair is compared if the earlier answers settle it. A result agrees with every answer that was given about its items.
+3. Across a sort and every successful change, no pair is compared twice, either way round. Except in a checked sort, no pair is compared if the earlier answers settle it. A result agrees with every answer that was given about its items.
 4. With a consistent comparison, whatever is inferred is what the comparison would have said.
 5. Every chain ascends, the items of the incomparable set are mutually incomparable, and there are as many chains as items in that set.
 6. An item's layer is the first one above everything less than it, and its neighbors are exactly the items with nothing in between.
@@ -22,12 +22,14 @@ These hold of a changed result as they do of a fresh one, and the input is then 
 14. Time, memory and comparisons follow the items that are there now, and not how many have come and gone. Among 10,000 random boxes, changing one and reading the order takes under a quarter of the time of a fresh sort, and changing a hundred takes under half.
 15. With urgent items brought forward, the list has every item exactly once. Each named item comes as early as rule 2 and the places of the more urgent ones allow, so whatever is less than it comes forward too. The items that aren't brought forward follow, in the order's sequence.
 16. Bringing items forward makes no comparisons, changes no answer of the result, and remembers nothing. Among 10,000 random boxes, bringing a hundred forward takes under a quarter of the time of a fresh sort.
+17. A checked sort that succeeds has asked about every pair exactly once, agrees with every answer, and gives the ordinary sort's result. It stops at the first answer that the earlier ones rule out, and names it.
 
 ## Other rules
 - Equal items keep the input's order, but aren't pulled together in the order. An urgent item passes those equal to it, unless they're more urgent.
 - Equal items share a layer, a chain and their neighbors, and aren't each other's neighbors. Only the first of them can be in the incomparable set.
 - An item is always `:equal` to itself, even if the comparison wouldn't say so, as with a NaN. That's never asked.
 - The comparison's first argument is always the item that's later in the input.
+- A checked sort takes the items in the input's order, and compares each with the earlier ones from the first on. That decides which answer it names, which may not be the one that `sort` would.
 - Asking about a position that isn't an item's, removing one or naming one as urgent is the caller's mistake, and panics.
 - Adding or removing nothing changes nothing, though a list of the wrong length still panics.
 - An item that's removed and added back is a new item, and is compared afresh.

@@ -3,7 +3,7 @@
 // Items are taken one at a time, and each is compared with the groups found so far. Those are kept
 // in ascending runs, so that one answer from the middle of a run settles much of it.
 
-part proofs/discovery
+part checking, proofs/discovery
 
 import bitset { BitSet }
 import ./comparison { Comparison, is_at_most, is_consistent, says, standing }

@@ -50,7 +50,8 @@ pub data Cover {
 // compared twice, and none is compared if the earlier answers settle it.
 //
 // It fails with the first failure of `compare`, or with Inconsistent if an answer contradicts the
-// earlier ones. A contradiction in a pair that's skipped can't be noticed.
+// earlier ones. A contradiction in a pair that's skipped can't be noticed, except by
+// `sort_checked`.
 pub fn sort<T, E>(items: [T], compare: fn(T, T) -> Comparison fails E) -> Poset
     fails E | Inconsistent {
   claim if succeeds { result.size() == items.size }
@@ -98,6 +99,60 @@ pub fn sort<T, E>(items: [T], compare: fn(T, T) -> Comparison fails E) -> Poset
   }
 
   groups = discovery.discover(Groups.new(), items, compare)
+  proof if is_consistent(items, compare) { discovery.knows_every_pair(groups, items, compare) }
+  Poset.of(groups)
+}
+
+// Sorts as `sort` does, but compares every pair once, even those that are settled. So it only
+// succeeds if one consistent order gives all the answers, and the result is then that of `sort`.
+//
+// It fails with the first failure of `compare`, or with Inconsistent at the first answer that the
+// earlier ones rule out.
+pub fn sort_checked<T, E>(items: [T], compare: fn(T, T) -> Comparison fails E) -> Poset
+    fails E | Inconsistent {
+  claim if succeeds { result.size() == items.size }
+
+  // Every pair is compared exactly once, the later item first, and the comparison never failed.
+  claim before discovery.ask(_, later, earlier) {
+    earlier < later and discovery.ask(first: later, second: earlier) never called
+  }
+
+  claim if succeeds {
+    discovery.has_asked_all_below(items.size) and discovery.ask never failed
+  }
+
+  // Whatever the comparison is, a result agrees with every answer, and each is the comparison's
+  // own.
+  claim if succeeds {
+    every discovery.ask(_, a, b) returned answer {
+      b < a < items.size and result.compare(a, b) == answer and says(items, compare, a, b, answer)
+    }
+  }
+
+  // So the order never goes against the comparison, even one that isn't known to be consistent.
+  claim if succeeds {
+    every later in 0..items.size {
+      every earlier in 0..later {
+        (a, b) = (result.order[later], result.order[earlier])
+        if a > b {
+          compare(items[a], items[b]) returns answer and answer != :less
+        } else {
+          compare(items[b], items[a]) returns answer and answer != :greater
+        }
+      }
+    }
+  }
+
+  // A consistent comparison is never refused.
+  claim if is_consistent(items, compare) { succeeds and result.is_sort_of(items, compare) }
+
+  groups = discovery.discover_checked(items, compare)
+  prove every a in 0..items.size {
+    every b in 0..a {
+      compare(items[a], items[b]) returns answer and answer == groups.compare(a, b)
+    }
+  }
+
   proof if is_consistent(items, compare) { discovery.knows_every_pair(groups, items, compare) }
   Poset.of(groups)
 }

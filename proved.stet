@@ -20,6 +20,13 @@ pub fn sort_by_table(items: [Size], answers: Map<(Size, Size), Comparison>) -> P
   poset.sort(items, (a, b) => answers.get((a, b)) else fail NoAnswer {})
 }
 
+pub fn sort_checked_by_table(items: [Size], answers: Map<(Size, Size), Comparison>) -> Poset {
+  claim never panics
+  claim terminates
+
+  poset.sort_checked(items, (a, b) => answers.get((a, b)) else fail NoAnswer {})
+}
+
 pub fn add_by_table(
   edit found: Poset,
   edit items: List<Size>,
@@ -59,6 +66,7 @@ export fn sort_watched(
 ) fails NoAnswer | Inconsistent {
   var found = poset.sort(items, (a, b) => watched(answers, a, b))
   found.add(edit items, added, (a, b) => watched(answers, a, b))
+  _ = poset.sort_checked(items, (a, b) => watched(answers, a, b))
 }
 
 fn watched(answers: Map<(Size, Size), Comparison>, a: Size, b: Size) -> Comparison {

@@ -1,6 +1,8 @@
 // The checked sort, which compares every pair.
 
 import poset { Comparison, Inconsistent }
+import ./samples { SmallSet, by_inclusion, positions }
+import ./stock { Stock, by_divisibility, expect_same, the_six }
 
 type Job = docs | build | test | fetch
 
@@ -17,16 +19,84 @@ fn by_direct_need(a: Job, b: Job) -> Comparison {
 }
 
 test "jobs that are compared by what they need directly are refused" {
-  expect poset.sort(jobs, by_direct_need) fails Inconsistent {
+  expect poset.sort_checked(jobs, by_direct_need) fails Inconsistent {
     first: 3,
     second: 2,
     answer: :incomparable,
   }
 }
 
+test "they're sorted once fetch is called less than test as well" {
+  var comparisons = 0
+  found = poset.sort_checked(jobs, (a, b) => {
+    comparisons += 1
+    if (a, b) == (Job.fetch, Job.test) { :less } else { by_direct_need(a, b) }
+  })
+
+  expect comparisons == 6
+  expect found.order.map(at => jobs[at]) == [:fetch, :docs, :build, :test]
+}
+
 fn roughly(a: Int, b: Int) -> Comparison { Comparison.of(a <= b + 1, a >= b - 1) }
 
 test "numbers that are called equal when they're within 1 are refused" {
   numbers: List<Int> = each([10, 11, 12, 9].list(), [10, 11, 12].list())
-  expect poset.sort(numbers, roughly) fails Inconsistent { .. }
+  expect poset.sort_checked(numbers, roughly) fails Inconsistent { .. }
+}
+
+test "six numbers take 15 comparisons, where the ordinary sort takes 13" {
+  numbers: List<Int> = [12, 2, 9, 3, 4, 6]
+  var checked = 0, ordinary = 0
+  found = poset.sort_checked(numbers, (a, b) => {
+    checked += 1
+    by_divisibility(a, b)
+  })
+
+  _ = poset.sort(numbers, (a, b) => {
+    ordinary += 1
+    by_divisibility(a, b)
+  })
+
+  expect checked == 15 and ordinary == 13
+  expect found.order.map(at => numbers[at]) == [2, 3, 9, 4, 6, 12]
+  expect_same(Stock { numbers, found }, the_six())
+}
+
+test "one item, or none, takes no comparisons" {
+  items = positions(each(0, 1))
+  expect poset.sort_checked(items, (_, _) => panic("nothing should be compared")).order == items
+}
+
+data Unreadable { question: Int }
+
+test "the comparison's own failure is passed on, whichever question it was" {
+  stop = each(1..=21)
+  var asked = 0
+  expect poset.sort_checked([12, 2, 9, 2, 3, 4, 6], (a, b) => {
+    asked += 1
+    if asked >= stop { fail Unreadable { question: asked } }
+    by_divisibility(a, b)
+  }) fails Unreadable { question: stop }
+
+  expect asked == stop
+}
+
+// The pairs that are compared as the `added` sets join a result for the `first`.
+fn pairs_to_add(take found: poset.Poset, first: [Int], added: [Int]) -> List<(Int, Int)> {
+  var items = copy first, pairs = List<(Int, Int)>()
+  found.add(edit items, added, (a, b) => {
+    pairs.push((a, b))
+    by_inclusion(a, b)
+  })
+
+  pairs
+}
+
+test "adding to a checked result skips just what adding to an ordinary one does" (
+  first_sets: List<SmallSet>,
+  added_sets: List<SmallSet>,
+) {
+  (first, added) = (first_sets.map(set => Int(set)), added_sets.map(set => Int(set)))
+  expect pairs_to_add(poset.sort_checked(first, by_inclusion), first, added)
+    == pairs_to_add(poset.sort(first, by_inclusion), first, added)
 }

@@ -162,7 +162,7 @@ fn check_every_pair(count: Size, reply: fn(Size, Size, [Comparison]) -> Comparis
   var facts = Facts.new(count), contradiction: Inconsistent? = none
   var answers = Map<(Size, Size), Comparison>()
   items = positions(count)
-  found = poset.sort(items, (first, second) => {
+  found = poset.sort_checked(items, (first, second) => {
     expect contradiction is none and second < first and not answers.has((first, second))
 
     possible = facts.possible(first, second)
