@@ -223,6 +223,26 @@ pub fn Poset.add<T, E>(
   self = Poset.of(groups)
 }
 
+// Adds the `waiting` items as `add` does, which leaves that list empty. If it fails they're all
+// still waiting, in the same order, so items that can't be copied can be tried again.
+pub fn Poset.add_from<T, E>(
+  edit self,
+  edit items: List<T>,
+  edit waiting: List<T>,
+  compare: fn(T, T) -> Comparison fails E,
+) fails E | Inconsistent {
+  require items.size == @size()
+
+  // However it ends, no item is lost, repeated or moved past another.
+  claim identical(items + waiting, old items + old waiting)
+  claim if succeeds { waiting.is_empty() and @size() == items.size }
+  claim if fails {
+    identical(self, old self) and identical(items, old items) and identical(waiting, old waiting)
+  }
+
+  @add(edit items, waiting.split_off(0), compare)
+}
+
 // Removes the items at these positions from `items` and from the result, without comparing
 // anything. The rest close up. `items` has to be the list that the result is for. The positions are
 // all as they are before the call, and may be in any order or repeated. It panics if one of them

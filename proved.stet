@@ -40,6 +40,19 @@ pub fn add_by_table(
   found.add(edit items, added, (a, b) => answers.get((a, b)) else fail NoAnswer {})
 }
 
+pub fn add_from_by_table(
+  edit found: Poset,
+  edit items: List<Size>,
+  edit waiting: List<Size>,
+  answers: Map<(Size, Size), Comparison>,
+) {
+  require items.size == found.size()
+  claim never panics except ["deep recursion"]
+  claim terminates
+
+  found.add_from(edit items, edit waiting, (a, b) => answers.get((a, b)) else fail NoAnswer {})
+}
+
 pub fn remove_in_range(edit found: Poset, edit items: List<Size>, positions: [Size]) {
   require items.size == found.size(), every position in positions { position < items.size }
   claim never panics

@@ -22,11 +22,11 @@ fn numbers_of(items: [Parcel]) -> List<Int> { items.map(parcel => parcel.number)
 test "parcels that couldn't be added are still the caller's, to try again" {
   var items = parcels([2]), waiting = parcels([4, 7])
   var found = poset.sort(items, by_number)
-  expect found.add(edit items, waiting.split_off(0), unless_seven) fails Unweighed { number: 7 }
+  expect found.add_from(edit items, edit waiting, unless_seven) fails Unweighed { number: 7 }
   expect numbers_of(waiting) == [4, 7]
   expect numbers_of(items) == [2] and found.order == [0]
 
-  found.add(edit items, waiting.split_off(0), by_number)
+  found.add_from(edit items, edit waiting, by_number)
   expect waiting.is_empty()
   expect found.order.map(at => items[at].number) == [2, 4, 7]
 }
