@@ -23,6 +23,7 @@ These hold of a changed result as they do of a fresh one, and the input is then 
 15. With urgent items brought forward, the list has every item exactly once. Each named item comes as early as rule 2 and the places of the more urgent ones allow, so whatever is less than it comes forward too. The items that aren't brought forward follow, in the order's sequence.
 16. Bringing items forward makes no comparisons, changes no answer of the result, and remembers nothing. Among 10,000 random boxes, bringing a hundred forward takes under a quarter of the time of a fresh sort.
 17. A checked sort that succeeds has asked about every pair exactly once, agrees with every answer, and gives the ordinary sort's result. It stops at the first answer that the earlier ones rule out, and names it.
+18. Adding from the caller's own list never loses an item. If it succeeds they're all in the sorted list, and after any failure they're all still in the caller's, in the order given.
 
 ## Other rules
 - Equal items keep the input's order, but aren't pulled together in the order. An urgent item passes those equal to it, unless they're more urgent.

@@ -162,7 +162,7 @@ pub fn sort_checked<T, E>(items: [T], compare: fn(T, T) -> Comparison fails E) -
 // with a new item are compared, and none that the earlier answers settle.
 //
 // It fails as `sort` does, naming positions in the lengthened list. The result and `items` are then
-// as they were.
+// as they were, and the `added` items are dropped. `add_from` gives them back.
 pub fn Poset.add<T, E>(
   edit self,
   edit items: List<T>,
@@ -207,20 +207,7 @@ pub fn Poset.add<T, E>(
   // With a consistent comparison it succeeds, and knows what that would say of any two items.
   claim if was_right { succeeds and @is_sort_of(items, compare) }
 
-  if added.is_empty() { return }
-
-  items.append(added)
-  proof if was_right {
-    discovery.follows_longer_list(@groups, old items, items, compare)
-  }
-
-  groups = discovery.discover(@groups, items, compare) catch failure {
-    items.truncate(@size())
-    fail failure
-  }
-
-  proof if was_right { discovery.knows_every_pair(groups, items, compare) }
-  self = Poset.of(groups)
+  @add_from(edit items, edit added, compare)
 }
 
 // Adds the `waiting` items as `add` does, which leaves that list empty. If it fails they're all
@@ -231,16 +218,34 @@ pub fn Poset.add_from<T, E>(
   edit waiting: List<T>,
   compare: fn(T, T) -> Comparison fails E,
 ) fails E | Inconsistent {
+  spec lengthened = old items + old waiting
+  spec was_right = (old self).is_sort_of(old items, compare) and is_consistent(lengthened, compare)
+
   require items.size == @size()
 
   // However it ends, no item is lost, repeated or moved past another.
-  claim identical(items + waiting, old items + old waiting)
+  claim identical(items + waiting, lengthened)
   claim if succeeds { waiting.is_empty() and @size() == items.size }
   claim if fails {
     identical(self, old self) and identical(items, old items) and identical(waiting, old waiting)
   }
 
-  @add(edit items, waiting.split_off(0), compare)
+  claim if was_right { succeeds and @is_sort_of(items, compare) }
+
+  if waiting.is_empty() { return }
+
+  items.append(replace(edit waiting, []))
+  proof if was_right {
+    discovery.follows_longer_list(@groups, old items, items, compare)
+  }
+
+  groups = discovery.discover(@groups, items, compare) catch failure {
+    waiting = items.split_off(@size())
+    fail failure
+  }
+
+  proof if was_right { discovery.knows_every_pair(groups, items, compare) }
+  self = Poset.of(groups)
 }
 
 // Removes the items at these positions from `items` and from the result, without comparing

@@ -1,7 +1,7 @@
 // Adding in the way that leaves the items with the caller if it fails.
 
-import poset { Comparison }
-import ./stock { by_divisibility }
+import poset { Comparison, Inconsistent }
+import ./stock { Stock, by_divisibility, expect_same, the_six }
 
 // It can't be copied, so a caller can't keep a spare.
 unique type Parcel { number: Int }
@@ -29,4 +29,37 @@ test "parcels that couldn't be added are still the caller's, to try again" {
   found.add_from(edit items, edit waiting, by_number)
   expect waiting.is_empty()
   expect found.order.map(at => items[at].number) == [2, 4, 7]
+}
+
+test "they're left with the caller after a contradiction too" {
+  // 5 is beside 4, so it can't be below 2.
+  var items = parcels([2, 4]), waiting = parcels([4, 5, 8])
+  var found = poset.sort(items, by_number)
+  expect found.add_from(edit items, edit waiting, (a, b) => {
+    if (a.number, b.number) == (5, 2) { :less } else { by_number(a, b) }
+  }) fails Inconsistent { first: 3, second: 0, answer: :less }
+
+  expect numbers_of(waiting) == [4, 5, 8] and numbers_of(items) == [2, 4]
+}
+
+test "a failure at any question changes nothing, and with none it's the same as `add`" {
+  var added = the_six(), pairs = List<(Int, Int)>()
+  added.found.add(edit added.numbers, [18, 4, 1, 5], (a, b) => {
+    pairs.push((a, b))
+    by_divisibility(a, b)
+  })
+
+  stop = each(0..pairs.size)
+  var six = the_six(), waiting: List<Int> = [18, 4, 1, 5]
+  expect six.found.add_from(edit six.numbers, edit waiting, (a, b) => {
+    if (a, b) == pairs[stop] { fail Unweighed { number: stop } }
+    by_divisibility(a, b)
+  }) fails Unweighed { number: stop }
+
+  expect waiting == [18, 4, 1, 5]
+  expect_same(six, the_six())
+
+  six.found.add_from(edit six.numbers, edit waiting, by_divisibility)
+  expect waiting == []
+  expect_same(six, added)
 }
