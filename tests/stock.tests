@@ -43,7 +43,7 @@ pub fn expect_fresh(found: Poset, sets: [Int]) {
   check_cover_of(found, sets)
 }
 
-fn expect_same_order(found: Poset, other: Poset) {
+pub fn expect_same_order(found: Poset, other: Poset) {
   expect found.size() == other.size()
   expect found.order == other.order
   expect found.layers() == other.layers()
