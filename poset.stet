@@ -10,13 +10,14 @@ part proofs/poset
 
 import bitset { BitSet }
 import ./buckets { are_buckets, is_partition, positions_by_label }
-import ./chains { GroupChains, fewest_chains }
+import ./chains { SlotChains, fewest_chains }
 import ./comparison { is_consistent, says }
 import ./discovery { Groups }
 import ./layers { layer_numbers }
 import ./neighbors { are_neighbors, groups_just_above, groups_just_below }
 import ./order { are_members, is_first_free, puts_lesser_first, stable_order }
 import ./relation { lists_each_once }
+import ./slots { Slots }
 import ./urgency { bring_forward, is_no_later, place_in }
 
 pub type Comparison = comparison.Comparison
@@ -462,13 +463,14 @@ pub fn Poset.cover(self) -> Cover {
     every earlier in 0..pick { not @is_equal(earlier, pick) }
   }
 
-  found = fewest_chains(@groups.relation)
-  labels = @order.map(item => found.chain_of[@groups.group_of[item]])
+  slots = Slots.new(@groups.relation, @members.map(_ => 1))
+  found = fewest_chains(slots)
+  labels = @order.map(item => found.chain_of[slots.starts[@groups.group_of[item]]])
   places = positions_by_label(labels, found.picks.size)
   chains = places.map(chain => chain.map(place => @order[place]))
-  proof chains_follow_order(self, found, labels, places, chains)
+  proof chains_follow_order(self, labels, places, chains)
 
-  Cover { chains, incomparable: found.picks.map(group => @groups.leaders[group]) }
+  Cover { chains, incomparable: found.picks.map(slot => @groups.leaders[slots.group_of[slot]]) }
 }
 
 fn Poset.items_in(self, chosen: BitSet) -> List<Size> {

@@ -28,15 +28,15 @@ proof fn pair_follows_groups(found: Poset, low: Size, high: Size) {
 // A chain's items are all comparable, and they're taken from the order, so the chain ascends.
 proof fn chains_follow_order(
   found: Poset,
-  group_chains: GroupChains,
   labels: [Size],
   places: [List<Size>],
   chains: [List<Size>],
 ) {
-  require group_chains.is_best_for(found.groups.relation)
   require labels.size == found.order.size, are_buckets(places, labels, labels.size)
-  require every place, item in found.order {
-    labels[place] == group_chains.chain_of[found.groups.group_of[item]]
+  require every j, b in found.order {
+    every i, a in found.order {
+      if labels[i] == labels[j] { found.is_at_most(a, b) or found.is_at_most(b, a) }
+    }
   }
 
   require chains.size == places.size
