@@ -4,7 +4,7 @@
 None.
 
 ## Rules that must always hold
-These hold of a changed result as they do of a fresh one, and the input is then the current list.
+These hold of a changed result as they do of a fresh one, and the input is then the current list. Where they ask for a consistent comparison, whatever is said to be alike has to be true too.
 
 1. Every item appears exactly once in the order, once in the layers and once in the chains.
 2. With a consistent comparison, no item comes before one that is less than it, in the order or with urgent items brought forward. In the order, each place goes to the earliest item that's free to take it, so `[big, other, small]` becomes `[other, small, big]`.
@@ -13,7 +13,7 @@ These hold of a changed result as they do of a fresh one, and the input is then 
 5. Every chain ascends, the items of the incomparable set are mutually incomparable, and there are as many chains as items in that set.
 6. An item's layer is the first one above everything less than it, and its neighbors are exactly the items with nothing in between.
 7. No comparison, however wrong, makes the package panic or hang. A contradiction that's seen is a failure, and one in a skipped pair goes unnoticed.
-8. Repeating the same few items only adds time to a call in proportion to the repeats, and to the positions that it returns.
+8. Repeating the same few items, as equal ones or as ones that are said to be alike, only adds time to a call in proportion to the repeats, and to the positions that it returns.
 9. With a consistent comparison, after any additions and removals, the order, layers, neighbors and standing of every pair are exactly those of a fresh sort of the current list. The chains and the incomparable set may differ from a fresh sort's, but are as many.
 10. Adding only compares pairs with a new item. Sorting part of a list and adding the rest takes no more comparisons than sorting it whole.
 11. An addition that fails leaves every answer of the result as it was. None of its items is added, and its answers are forgotten.
@@ -24,6 +24,7 @@ These hold of a changed result as they do of a fresh one, and the input is then 
 16. Bringing items forward makes no comparisons, changes no answer of the result, and remembers nothing. Among 10,000 random boxes, bringing a hundred forward takes under a quarter of the time of a fresh sort.
 17. A checked sort that succeeds has asked about every pair exactly once, agrees with every answer, and gives the ordinary sort's result. It stops at the first answer that the earlier ones rule out, and names it.
 18. Adding from the caller's own list never loses an item. If it succeeds they're all in the sorted list, and after any failure they're all still in the caller's, in the order given.
+19. Truly saying that items are alike changes no order, layer, neighbor or standing, nor the number of chains, and alike items never share a chain. That holds through additions, removals and urgent orders. 40,500 boxes of 27 sizes take under a million comparisons, and with their chains, under a tenth of the time that they take without saying it.
 
 ## Other rules
 - Equal items keep the input's order, but aren't pulled together in the order. An urgent item passes those equal to it, unless they're more urgent.

@@ -5,6 +5,7 @@ part of discovery
 // Returns the same groups as `discover`, if one consistent order gives all the answers.
 internal fn discover_checked<T, E>(items: [T], compare: fn(T, T) -> Comparison fails E) -> Groups {
   claim if succeeds { result.group_of.size == items.size and result.has_answers() }
+  claim if succeeds { result.keeps_to([]) }
   claim if is_consistent(items, compare) { succeeds and result.follows(items, compare) }
   claim before ask(_, later, earlier) {
     earlier < later and ask(first: later, second: earlier) never called
@@ -17,7 +18,7 @@ internal fn discover_checked<T, E>(items: [T], compare: fn(T, T) -> Comparison f
 
   var groups = Groups.new()
   for item in 0..items.size {
-    invariant groups.group_of.size == item
+    invariant groups.group_of.size == item and groups.keeps_to([])
     invariant groups.has_answers() and has_asked_all_below(item) and ask never failed
     invariant if is_consistent(items, compare) { groups.follows(items, compare) }
 
@@ -32,8 +33,8 @@ fn Groups.add_checked<T, E>(edit self, items: [T], compare: fn(T, T) -> Comparis
   spec was_right = is_consistent(items, compare) and (old self).follows(items, compare)
   spec truth = (old self).standings(items, compare)
 
-  proved require @group_of.size < items.size
-  claim if succeeds { @group_of.size == old @group_of.size + 1 }
+  proved require @group_of.size < items.size, @keeps_to([])
+  claim if succeeds { @group_of.size == old @group_of.size + 1 and @keeps_to([]) }
   claim if succeeds { @has_answers() and @extends(old self) }
   claim if was_right { succeeds and @follows(items, compare) }
   claim before ask(_, later, earlier) {
@@ -85,7 +86,7 @@ fn Groups.add_checked<T, E>(edit self, items: [T], compare: fn(T, T) -> Comparis
     }
   }
 
-  if equal_to is some(own) { @group_of.push(own) } else { @add_group(placement) }
+  if equal_to is some(own) { @join(@leaders[own], :equal) } else { @add_group(placement) }
 }
 
 // How the next item has to stand to a group that isn't open, or to any once it's equal to one.

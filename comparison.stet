@@ -62,6 +62,23 @@ pub spec fn is_at_most<T, E>(
       and answer is :less | :equal)
 }
 
+// The items at these two positions are incomparable, and stand the same way to every other item.
+pub spec fn are_alike<T, E>(
+  items: [T],
+  compare: fn(T, T) -> Comparison fails E,
+  a: Int,
+  b: Int,
+) -> Bool {
+  not is_at_most(items, compare, a, b)
+    and not is_at_most(items, compare, b, a)
+    and every other in 0..items.size {
+      other == a
+        or other == b
+        or (is_at_most(items, compare, a, other) == is_at_most(items, compare, b, other)
+          and is_at_most(items, compare, other, a) == is_at_most(items, compare, other, b))
+    }
+}
+
 // The comparison gives this answer for the items at positions `a` and `b`, taken in that order.
 pub spec fn says<T, E>(
   items: [T],

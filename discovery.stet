@@ -6,7 +6,7 @@
 part checking, proofs/discovery
 
 import bitset { BitSet }
-import ./comparison { Comparison, is_at_most, is_consistent, says, standing }
+import ./comparison { Comparison, are_alike, is_at_most, is_consistent, says, standing }
 import ./placement { Placement, can_stand }
 import ./possible { Order }
 import ./relation { Relation }
@@ -22,11 +22,20 @@ Inconsistent is Shown {
   }
 }
 
-// The items, in groups of equal ones, and the order among those groups.
+// Why a group's items are together, and so how any two of them stand. Either way they stand the
+// same to every other item. No item can be equal to one and alike to another, which would then be
+// equal.
+pub table Bond | standing: Comparison {
+  equal        | :equal
+  alike        | :incomparable
+}
+
+// The items, in groups of equal ones or alike ones, and the order among those groups.
 pub type Groups {
   pub readonly relation: Relation = Relation.new(),
   pub readonly group_of: List<Size> = [],  // Each item's group.
   pub readonly leaders: List<Size> = [],  // Each group's first item, which stands for the rest.
+  pub readonly bonds: List<Bond?> = [],  // Each group's bond, or none while it has only one item.
   runs: List<List<Size>> = [],  // Every group, in lists that ascend. They needn't be the fewest.
 }
   claim @leaders.size == @relation.below.size
@@ -34,22 +43,30 @@ pub type Groups {
   claim every group, leader in @leaders { leader < @group_of.size and @group_of[leader] == group }
   claim every item, group in @group_of { @leaders[group] <= item }
   claim every group in 0..@leaders.size { is_in_a_run(@runs, group) }
+  claim are_bonds(@bonds, @group_of, @leaders)
 
 pub fn Groups.new() -> Groups { Groups {} }
 
 // Groups the items, and finds the order among the groups, given what's `known` of the first items.
 // It works on a copy of that, so a failure leaves nothing to undo.
+//
+// `firsts` has for each item the first one that's said to be alike to it, or is empty if nothing
+// is.
 internal fn discover<T, E>(
   known: Groups,
   items: [T],
   compare: fn(T, T) -> Comparison fails E,
+  firsts: [Size],
 ) -> Groups {
-  spec was_right = is_consistent(items, compare) and known.follows(items, compare)
+  spec was_right = is_consistent(items, compare)
+    and known.follows(items, compare)
+    and are_truly_alike(items, compare, firsts)
 
   proved require known.group_of.size <= items.size
   claim if succeeds { result.group_of.size == items.size }
   claim if was_right { succeeds and result.follows(items, compare) }
   claim if succeeds { result.has_answers() and result.extends(known) }
+  claim if succeeds and known.keeps_to(firsts) { result.keeps_to(firsts) }
   claim if succeeds {
     every ask(_, a, b) returned answer { says(items, compare, a, b, answer) }
   }
@@ -72,7 +89,13 @@ internal fn discover<T, E>(
     // The items so far are fully worked out before the next one is looked at.
     invariant if was_right { groups.follows(items, compare) }
 
-    groups.add_item(items, compare)
+    invariant if known.keeps_to(firsts) { groups.keeps_to(firsts) }
+
+    if firsts.get(item) is some(first) and first < item {
+      groups.join(first, :alike)
+    } else {
+      groups.add_item(items, compare)
+    }
   }
 
   groups
@@ -84,7 +107,10 @@ fn Groups.add_item<T, E>(edit self, items: [T], compare: fn(T, T) -> Comparison 
 
   proved require @group_of.size < items.size
   claim if succeeds { @group_of.size == old @group_of.size + 1 }
-  claim if succeeds { @has_answers() and @extends(old self) }
+  claim if succeeds {
+    @has_answers() and @extends(old self) and @has_same_alike(old self)
+  }
+
   claim if succeeds {
     every ask(_, a, b) returned answer { says(items, compare, a, b, answer) }
   }
@@ -116,8 +142,7 @@ fn Groups.add_item<T, E>(edit self, items: [T], compare: fn(T, T) -> Comparison 
     }
 
     if @search(run, edit placement, items, compare) is some(group) {
-      @group_of.push(group)
-      return
+      return @join(@leaders[group], :equal)
     }
   }
 
@@ -257,17 +282,32 @@ fn ask<T, E>(
   compare(items[first], items[second])
 }
 
+// Puts the next item in the group of an earlier one, unless that group has the other bond.
+fn Groups.join(edit self, earlier: Size, bond: Bond) {
+  proved require earlier < @group_of.size
+
+  group = @group_of[earlier]
+  if @bonds[group] is some(held) and held != bond {
+    fail Inconsistent { first: @group_of.size, second: earlier, answer: bond.standing }
+  }
+
+  @bonds[group] = bond
+  @group_of.push(group)
+}
+
 // Starts a group for the next item.
 fn Groups.add_group(edit self, placement: Placement) {
   proved require placement.fits(@relation)
   claim @leaders == old @leaders + [old @group_of.size]
   claim @group_of == old @group_of + [old @leaders.size]
+  claim @bonds == old @bonds + [none]
   claim @relation.extends(old @relation, placement.lesser, placement.greater)
 
   group = @relation.size()
   join_run(edit @runs, group, placement)
   @relation.add(placement.lesser, placement.greater)
   @leaders.push(@group_of.size)
+  @bonds.push(none)
   @group_of.push(group)
 }
 
@@ -293,10 +333,13 @@ fn join_run(edit runs: List<List<Size>>, group: Size, placement: Placement) {
 // are those that a fresh sort would have, so what's asked later doesn't depend on the items that
 // went.
 internal fn Groups.keeping(self, kept: [Size]) -> Groups {
-  proved require every item in kept { item < @group_of.size }
+  proved require (every item in kept { item < @group_of.size }) and kept.all_distinct(item => item)
   claim result.group_of.size == kept.size
   claim every a, old_a in kept {
-    every b, old_b in kept { result.is_at_most(a, b) == @is_at_most(old_a, old_b) }
+    every b, old_b in kept {
+      result.is_at_most(a, b) == @is_at_most(old_a, old_b)
+        and result.is_alike(a, b) == @is_alike(old_a, old_b)
+    }
   }
 
   old_groups = kept.map(item => @group_of[item])
@@ -313,7 +356,14 @@ internal fn Groups.keeping(self, kept: [Size]) -> Groups {
   var by_leader: List<Size> = List.filled_by(leaders.size, group => group)
   by_leader.sort_by_int(group => leaders[group])
   runs = form_runs(relation, by_leader)
-  Groups { relation, group_of, leaders, runs }
+
+  // A group that's down to one item loses its bond.
+  var bonds: List<Bond?> = List.filled(leaders.size, none)
+  for item, group in group_of {
+    if item != leaders[group] { bonds[group] = @bonds[old_groups[item]] }
+  }
+
+  Groups { relation, group_of, leaders, bonds, runs }
 }
 
 fn first_items(group_of: [Size], count: Size) -> List<Size> {
@@ -365,15 +415,28 @@ spec fn is_in_a_run(runs: [List<Size>], group: Int) -> Bool {
   }
 }
 
-// Each item is equal to its group's leader, and the leaders compare as their groups do.
+// A group has a bond just if it has an item besides its leader.
+spec fn are_bonds(bonds: [Bond?], group_of: [Size], leaders: [Size]) -> Bool {
+  bonds.size == leaders.size and every group, leader in leaders {
+    (bonds[group] is not none)
+      == any item in 0..group_of.size { group_of[item] == group and item != leader }
+  }
+}
+
+// Each item is equal or alike to its group's leader, as the bond says, and the leaders compare as
+// their groups do.
 pub spec fn Groups.follows<T, E>(
   self,
   items: [T],
   compare: fn(T, T) -> Comparison fails E,
 ) -> Bool {
   (every item, group in @group_of {
-    is_at_most(items, compare, item, @leaders[group])
-      and is_at_most(items, compare, @leaders[group], item)
+    if @is_alike(item, @leaders[group]) {
+      are_alike(items, compare, item, @leaders[group])
+    } else {
+      is_at_most(items, compare, item, @leaders[group])
+        and is_at_most(items, compare, @leaders[group], item)
+    }
   })
     and every high in 0..@leaders.size {
       every low in 0..@leaders.size {
@@ -396,7 +459,43 @@ pub spec fn Groups.compare(self, a: Int, b: Int) -> Comparison {
 pub spec fn Groups.is_at_most(self, a: Int, b: Int) -> Bool {
   0 <= a < @group_of.size
     and 0 <= b < @group_of.size
-    and (@group_of[a] == @group_of[b] or @relation.below[@group_of[b]].has(@group_of[a]))
+    and ((@group_of[a] == @group_of[b] and not @is_alike(a, b))
+      or @relation.below[@group_of[b]].has(@group_of[a]))
+}
+
+// These are two different items that have been taken as alike.
+pub spec fn Groups.is_alike(self, a: Int, b: Int) -> Bool {
+  0 <= a < @group_of.size
+    and 0 <= b < @group_of.size
+    and a != b
+    and @group_of[a] == @group_of[b]
+    and @bonds[@group_of[a]] == :alike
+}
+
+pub spec fn Groups.has_same_alike(self, before: Groups) -> Bool {
+  every a in 0..@group_of.size {
+    every b in 0..@group_of.size { @is_alike(a, b) == before.is_alike(a, b) }
+  }
+}
+
+// The only items that have been taken as alike are those that have the same first.
+pub spec fn Groups.keeps_to(self, firsts: [Size]) -> Bool {
+  (every first in firsts { first < firsts.size and firsts[first] == first })
+    and every a in 0..@group_of.size {
+      every b in 0..@group_of.size {
+        if @is_alike(a, b) {
+          a < firsts.size and b < firsts.size and firsts[a] == firsts[b]
+        }
+      }
+    }
+}
+
+pub spec fn are_truly_alike<T, E>(
+  items: [T],
+  compare: fn(T, T) -> Comparison fails E,
+  firsts: [Size],
+) -> Bool {
+  every item, first in firsts { first >= item or are_alike(items, compare, item, first) }
 }
 
 // The items that were there before stand to one another as they did.

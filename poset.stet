@@ -13,6 +13,7 @@ import ./buckets { are_buckets, is_partition, positions_by_label }
 import ./chains { SlotChains, fewest_chains }
 import ./comparison { is_consistent, says }
 import ./discovery { Groups }
+import ./kinds { first_of_each_kind }
 import ./layers { layer_numbers }
 import ./neighbors { are_neighbors, groups_just_above, groups_just_below }
 import ./order { are_members, is_first_free, puts_lesser_first, stable_order }
@@ -99,7 +100,7 @@ pub fn sort<T, E>(items: [T], compare: fn(T, T) -> Comparison fails E) -> Poset
     }
   }
 
-  groups = discovery.discover(Groups.new(), items, compare)
+  groups = discovery.discover(Groups.new(), items, compare, [])
   proof if is_consistent(items, compare) { discovery.knows_every_pair(groups, items, compare) }
   Poset.of(groups)
 }
@@ -156,6 +157,21 @@ pub fn sort_checked<T, E>(items: [T], compare: fn(T, T) -> Comparison fails E) -
 
   proof if is_consistent(items, compare) { discovery.knows_every_pair(groups, items, compare) }
   Poset.of(groups)
+}
+
+// Sorts as `sort` does, given that items of one kind are alike: they stand the same way to every
+// other item, but are incomparable with one another. That's taken on trust, and only the first item
+// of each kind is compared. An item whose kind is none isn't said to be alike to any.
+//
+// It fails as `sort` does. An item that's alike to another can't be equal to any, so that's
+// Inconsistent too, and sharing a kind then counts as the answer `:incomparable`.
+pub fn sort_alike<T, E, K: Key + Owned + Copy>(
+  items: [T],
+  compare: fn(T, T) -> Comparison fails E,
+  kind_of: fn(T) -> K?,
+) -> Poset fails E | Inconsistent {
+  firsts = first_of_each_kind(items.map(item => kind_of(item)))
+  Poset.of(discovery.discover(Groups.new(), items, compare, firsts))
 }
 
 // Puts the `added` items at the end of `items`, and sorts them into the result. `items` has to be
@@ -240,7 +256,7 @@ pub fn Poset.add_from<T, E>(
     discovery.follows_longer_list(@groups, old items, items, compare)
   }
 
-  groups = discovery.discover(@groups, items, compare) catch failure {
+  groups = discovery.discover(@groups, items, compare, []) catch failure {
     waiting = items.split_off(@size())
     fail failure
   }
@@ -337,7 +353,9 @@ pub fn Poset.compare(self, a: Size, b: Size) -> Comparison {
   claim (result is :less | :equal) == @is_at_most(a, b)
   claim (result == :incomparable) == (not @is_at_most(a, b) and not @is_at_most(b, a))
 
-  @groups.relation.compare(@groups.group_of[a], @groups.group_of[b])
+  (one, other) = (@groups.group_of[a], @groups.group_of[b])
+  if one == other and a != b and @groups.bonds[one] == :alike { return :incomparable }
+  @groups.relation.compare(one, other)
 }
 
 // The order, with the items at the `urgent` positions brought forward. Each comes as early as it
@@ -463,14 +481,30 @@ pub fn Poset.cover(self) -> Cover {
     every earlier in 0..pick { not @is_equal(earlier, pick) }
   }
 
-  slots = Slots.new(@groups.relation, @members.map(_ => 1))
+  slots = Slots.new(@groups.relation, List.filled_by(@members.size, group => @slot_count(group)))
   found = fewest_chains(slots)
-  labels = @order.map(item => found.chain_of[slots.starts[@groups.group_of[item]]])
+  labels = @order.map(item => found.chain_of[@slot_of(slots, item)])
   places = positions_by_label(labels, found.picks.size)
   chains = places.map(chain => chain.map(place => @order[place]))
   proof chains_follow_order(self, labels, places, chains)
 
-  Cover { chains, incomparable: found.picks.map(slot => @groups.leaders[slots.group_of[slot]]) }
+  Cover { chains, incomparable: found.picks.map(slot => @first_in(slots, slot)) }
+}
+
+// Equal items share a slot, and alike items have one each, in the input's order.
+fn Poset.slot_count(self, group: Size) -> Size {
+  if @groups.bonds[group] == :alike { @members[group].size } else { 1 }
+}
+
+fn Poset.slot_of(self, slots: Slots, item: Size) -> Size {
+  group = @groups.group_of[item]
+  if @groups.bonds[group] != :alike { return slots.starts[group] }
+  slots.starts[group] + @members[group].partition_point(other => other < item)
+}
+
+fn Poset.first_in(self, slots: Slots, slot: Size) -> Size {
+  group = slots.group_of[slot]
+  @members[group][slot - slots.starts[group]]
 }
 
 fn Poset.items_in(self, chosen: BitSet) -> List<Size> {
@@ -520,16 +554,18 @@ pub spec fn Poset.is_less(self, a: Int, b: Int) -> Bool {
 }
 
 // The same as `compare(a, b) is :less | :equal`.
-pub spec fn Poset.is_at_most(self, a: Int, b: Int) -> Bool {
-  0 <= a < @size()
-    and 0 <= b < @size()
-    and (@groups.group_of[a] == @groups.group_of[b] or @is_less(a, b))
-}
+pub spec fn Poset.is_at_most(self, a: Int, b: Int) -> Bool { @is_equal(a, b) or @is_less(a, b) }
 
 // The same as `compare(a, b) == :equal`.
 pub spec fn Poset.is_equal(self, a: Int, b: Int) -> Bool {
-  0 <= a < @size() and 0 <= b < @size() and @groups.group_of[a] == @groups.group_of[b]
+  0 <= a < @size()
+    and 0 <= b < @size()
+    and @groups.group_of[a] == @groups.group_of[b]
+    and not @is_alike(a, b)
 }
+
+// These are two different items that the result has taken as alike.
+pub spec fn Poset.is_alike(self, a: Int, b: Int) -> Bool { @groups.is_alike(a, b) }
 
 // The list has every item once, and none before one that's less than it.
 pub spec fn Poset.is_valid_order(self, items: [Size]) -> Bool {

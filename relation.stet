@@ -1,4 +1,4 @@
-// The order among groups of equal items. Groups are numbered from 0, with no gaps.
+// The order among groups of equal or alike items. Groups are numbered from 0, with no gaps.
 
 import bitset { BitSet }
 import ./comparison { Comparison }

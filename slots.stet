@@ -1,4 +1,5 @@
-// Gives each group some slots, which are the places that it needs in the chains.
+// Gives each group some slots, which are the places that it needs in the chains. Equal items share
+// one, and alike items need one each.
 //
 // A group's slots are incomparable with one another, and stand to the rest as the group does. There
 // can be millions, so a row of bits is only ever kept by group, and never by slot.

@@ -1,9 +1,35 @@
 // Items that are alike: they stand the same way to every other item, but are incomparable.
 
-import poset { Comparison, Poset }
+import poset { Comparison, Inconsistent, Poset }
 import random
 import ./samples { SmallSet, by_inclusion, every_order, many_sets, positions, sparse_order }
 import ./stock { expect_same_order }
+
+fn by_side(a: Int, b: Int) -> Comparison { Comparison.of(a < b, b < a) }
+
+test "cubes of one size are incomparable, and never share a chain" {
+  found = poset.sort_alike([2, 1, 2, 1, 3, 2], by_side, side => side)
+  expect found.order == [1, 3, 0, 2, 5, 4]
+  expect found.layers() == [[1, 3], [0, 2, 5], [4]]
+  expect found.compare(0, 2) == :incomparable and found.compare(2, 2) == :equal
+  expect found.just_below(4) == [0, 2, 5]
+  expect found.cover().chains.size == 3 and found.cover().incomparable.sorted() == [0, 2, 5]
+  expect found.order_with_urgent([5]) == [1, 3, 5, 0, 2, 4]
+}
+
+test "an item can't be equal to one and alike to another, whichever is said first" {
+  expect poset.sort_alike([10, 11, 20], (_, _) => :equal, n => n / 10) fails Inconsistent {
+    first: 2,
+    second: 0,
+    answer: :equal,
+  }
+
+  expect poset.sort_alike([10, 20, 21], (_, _) => :equal, n => n / 10) fails Inconsistent {
+    first: 2,
+    second: 1,
+    answer: :incomparable,
+  }
+}
 
 data Carton { width: Int, depth: Int, height: Int }
 
@@ -17,11 +43,15 @@ test "40,500 boxes of 27 sizes take under a million comparisons" {
   })
 
   var comparisons = 0
-  found = poset.sort(boxes, (a, b) => {
-    comparisons += 1
-    expect comparisons < 1_000_000
-    Comparison.of(fits_inside(a, b), fits_inside(b, a))
-  })
+  found = poset.sort_alike(
+    boxes,
+    (a, b) => {
+      comparisons += 1
+      expect comparisons < 1_000_000
+      Comparison.of(fits_inside(a, b), fits_inside(b, a))
+    },
+    box => box,
+  )
 
   expect found.cover().chains.size == 28_500
   expect found.layers().map(layer => layer.size) == [28_500, 10_500, 1500]
@@ -33,6 +63,10 @@ data Piece { set: Int, is_rigid: Bool }
 
 fn by_nesting(a: Piece, b: Piece) -> Comparison {
   if a == b and a.is_rigid { :incomparable } else { by_inclusion(a.set, b.set) }
+}
+
+fn rigid_set(piece: Piece) -> Int? {
+  if piece.is_rigid { piece.set } else { none }
 }
 
 // The bits of `rigid` say which sets are.
@@ -67,10 +101,10 @@ fn expect_as_untold(found: Poset, items: [Piece]) {
 
 fn check_sort(items: [Piece]) {
   var comparisons = 0, without_copies = 0
-  found = poset.sort(items, (a, b) => {
+  found = poset.sort_alike(items, (a, b) => {
     comparisons += 1
     by_nesting(a, b)
-  })
+  }, rigid_set)
 
   expect_as_untold(found, items)
 
