@@ -32,6 +32,7 @@ These hold of a changed result as they do of a fresh one, and the input is then 
 - An item is always `:equal` to itself, even if the comparison wouldn't say so, as with a NaN. That's never asked.
 - The comparison's first argument is always the item that's later in the input.
 - A checked sort takes the items in the input's order, and compares each with the earlier ones from the first on. That decides which answer it names, which may not be the one that `sort` would.
+- An item of a kind that's already there takes the standing of the first of that kind, even if that one was sorted without its kind. Items that are already in the result are never joined up afterwards.
 - Asking about a position that isn't an item's, removing one or naming one as urgent is the caller's mistake, and panics.
 - Adding or removing nothing changes nothing, though a list of the wrong length still panics.
 - An item that's removed and added back is a new item, and is compared afresh.

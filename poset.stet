@@ -249,19 +249,42 @@ pub fn Poset.add_from<T, E>(
 
   claim if was_right { succeeds and @is_sort_of(items, compare) }
 
+  @lengthen(edit items, edit waiting, compare, [])
+}
+
+// Adds the `waiting` items as `add_from` does, given that items of one kind are alike, as in
+// `sort_alike`. A new item isn't compared if there's an earlier one of its kind.
+pub fn Poset.add_alike_from<T, E, K: Key + Owned + Copy>(
+  edit self,
+  edit items: List<T>,
+  edit waiting: List<T>,
+  compare: fn(T, T) -> Comparison fails E,
+  kind_of: fn(T) -> K?,
+) fails E | Inconsistent {
+  require items.size == @size()
+
+  firsts = first_of_each_kind(items.map(item => kind_of(item)) + waiting.map(item => kind_of(item)))
+  @lengthen(edit items, edit waiting, compare, firsts)
+}
+
+// Every addition is made here. `firsts` says what's alike in the lengthened list.
+fn Poset.lengthen<T, E>(
+  edit self,
+  edit items: List<T>,
+  edit waiting: List<T>,
+  compare: fn(T, T) -> Comparison fails E,
+  firsts: [Size],
+) fails E | Inconsistent {
+  proved require items.size == @size()
+
   if waiting.is_empty() { return }
 
   items.append(replace(edit waiting, []))
-  proof if was_right {
-    discovery.follows_longer_list(@groups, old items, items, compare)
-  }
-
-  groups = discovery.discover(@groups, items, compare, []) catch failure {
+  groups = discovery.discover(@groups, items, compare, firsts) catch failure {
     waiting = items.split_off(@size())
     fail failure
   }
 
-  proof if was_right { discovery.knows_every_pair(groups, items, compare) }
   self = Poset.of(groups)
 }
 

@@ -17,6 +17,19 @@ test "cubes of one size are incomparable, and never share a chain" {
   expect found.order_with_urgent([5]) == [1, 3, 5, 0, 2, 4]
 }
 
+test "they stay apart as cubes come and go" {
+  var sides: List<Int> = [2, 1, 2, 1, 3, 2], waiting: List<Int> = [1, 1]
+  var found = poset.sort_alike(sides, by_side, side => side)
+  found.add_alike_from(edit sides, edit waiting, (_, _) => panic("these are known"), side => side)
+  expect found.order == [1, 3, 6, 7, 0, 2, 5, 4]
+  expect found.cover().chains.size == 4
+
+  found.remove(edit sides, [1, 3, 6])
+  expect sides == [2, 2, 3, 2, 1]
+  expect found.order == [4, 0, 1, 3, 2]
+  expect found.cover().chains.size == 3
+}
+
 test "an item can't be equal to one and alike to another, whichever is said first" {
   expect poset.sort_alike([10, 11, 20], (_, _) => :equal, n => n / 10) fails Inconsistent {
     first: 2,
@@ -29,6 +42,28 @@ test "an item can't be equal to one and alike to another, whichever is said firs
     second: 1,
     answer: :incomparable,
   }
+}
+
+test "the last of some alike items can be equal to a new one, and the other way round" {
+  var items: List<Int> = [10, 11], waiting: List<Int> = [20]
+  var found = poset.sort_alike(items, (_, _) => :equal, n => n / 10)
+  expect found.add_from(edit items, edit waiting, (_, _) => :equal) fails Inconsistent { .. }
+
+  found.remove(edit items, [0])
+  found.add_from(edit items, edit waiting, (_, _) => :equal)
+  expect items == [11, 20] and found.compare(0, 1) == :equal
+
+  waiting = [21]
+  expect found.add_alike_from(
+    edit items,
+    edit waiting,
+    (_, _) => :equal,
+    n => n / 10,
+  ) fails Inconsistent { first: 2, second: 1, answer: :incomparable }
+
+  found.remove(edit items, [0])
+  found.add_alike_from(edit items, edit waiting, (_, _) => :equal, n => n / 10)
+  expect items == [20, 21] and found.compare(0, 1) == :incomparable
 }
 
 data Carton { width: Int, depth: Int, height: Int }
@@ -136,4 +171,88 @@ test "the same holds of longer lists, with some items repeated far more than oth
   pool = each(many_sets(seed), sparse_order(seed))
   sets = List.filled_by(200, _ => pool[rng.below(1 + rng.below(pool.size))])
   check_sort(pieces(sets, each(u64.max_value(), u64(rng.below(1 << 61)))))
+}
+
+// `add_untold` doesn't say what's alike. The positions to remove are taken modulo the list's size.
+type Change = add(List<SmallSet>) | add_untold(List<SmallSet>) | remove(List<u8>)
+
+fn make_change(edit found: Poset, edit items: List<Piece>, change: Change, rigid: u64) {
+  match change {
+    :add(sets) => {
+      var waiting = pieces(sets.first_items(8).map(set => set % 12), rigid)
+      found.add_alike_from(edit items, edit waiting, by_nesting, rigid_set)
+    }
+    :add_untold(sets) =>
+      found.add(edit items, pieces(sets.first_items(3).map(set => set % 12), rigid), by_nesting)
+    :remove(picks) => {
+      count = items.size
+      found.remove(edit items, if count == 0 { [] } else { picks.map(at => Int(at) % count) })
+    }
+  }
+}
+
+test "nor do they change an answer after any changes" (changes: List<Change>, bits: u64) {
+  rigid = each(bits, ~bits)
+  var items = List<Piece>(), found = poset.sort_alike(items, by_nesting, rigid_set)
+  for change in changes {
+    make_change(edit found, edit items, change, rigid)
+    expect_as_untold(found, items)
+  }
+}
+
+test "as longer lists shrink and grow, an addition asks just what a fresh sort would" {
+  seed = u64(each(0..3))
+  var rng = random.new(seed)
+  pool = pieces(each(many_sets(seed), sparse_order(seed)), u64(rng.below(1 << 61)))
+  var items = pool + pool[..30], found = poset.sort_alike(items, by_nesting, rigid_set)
+  for batch in [1, 5, 70, 2, 200, 20] {
+    found.remove(edit items, List.filled_by(batch, _ => rng.below(items.size)))
+
+    var waiting = List.filled_by(min(batch, 80), _ => pool[rng.below(pool.size)])
+    var pairs = List<(Piece, Piece)>(), fresh_pairs = List<(Piece, Piece)>()
+    known = items.size
+    found.add_alike_from(edit items, edit waiting, (a, b) => {
+      pairs.push((a, b))
+      by_nesting(a, b)
+    }, rigid_set)
+
+    _ = poset.sort_alike(
+      positions(items.size),
+      (a, b) => {
+        if a >= known { fresh_pairs.push((items[a], items[b])) }
+        by_nesting(items[a], items[b])
+      },
+      at => rigid_set(items[at]),
+    )
+
+    expect pairs == fresh_pairs
+    expect_as_untold(found, items)
+  }
+}
+
+test "any kinds and answers give Inconsistent, or a result that keeps to both" (seed: u64) {
+  var rng = random.new(seed), answers = Map<(Size, Size), Comparison>()
+  kinds: List<Int?> = List.filled_by(9, _ => if rng.below(4) == 0 { none } else { rng.below(4) })
+  everything = positions(kinds.size)
+  found = poset.sort_alike(
+    everything,
+    (a, b) => {
+      answer = Comparison.all[rng.below(4)]
+      expect b < a and not answers.has((a, b))
+      answers[(a, b)] = answer
+      answer
+    },
+    at => kinds[at],
+  ) catch Inconsistent { .. } {
+    return
+  }
+
+  for (a, b), answer in answers { expect found.compare(a, b) == answer }
+
+  chains = found.cover().chains
+  expect chains.flat_map(chain => chain).sorted() == everything
+  for chain in chains {
+    named = chain.filter_map(at => kinds[at])
+    expect Set.of(named).size == named.size
+  }
 }

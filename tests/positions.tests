@@ -16,6 +16,8 @@ type Query =
   | urgent
   | remove
 
+type Change = add | add_from | add_alike_from | remove
+
 fn call_panics(call: concurrent fn()) -> Bool {
   sim.allow_panics(1)
   tasks.isolated(() => call()) catch tasks.StopReport { reason: :panic, .. } { return true }
@@ -64,13 +66,21 @@ test "only a current position can be named as urgent" {
 
 test "a change panics just when the list has the wrong length, even if it changes nothing" {
   found = sorted([0b1, 0b1, 0b1])
-  (is_adding, count, length) = (each(true, false), each(0, 1, 2), each(0..6))
+  (change, count, length) = (each(Change.all), each(0, 1, 2), each(0..6))
   has_panicked = call_panics(() => {
-    var changed = copy found, items = List.filled(length, 0b1)
-    if is_adding {
-      changed.add(edit items, List.filled(count, 0b1), by_inclusion) catch _ { return }
-    } else {
-      changed.remove(edit items, List.filled(count, 0))
+    var changed = copy found, items = List.filled(length, 0b1), added = List.filled(count, 0b1)
+    match change {
+      :add => changed.add(edit items, added, by_inclusion) catch _ { return }
+      :add_from => changed.add_from(edit items, edit added, by_inclusion) catch _ { return }
+      :add_alike_from => changed.add_alike_from(
+        edit items,
+        edit added,
+        by_inclusion,
+        set => set,
+      ) catch _ {
+        return
+      }
+      :remove => changed.remove(edit items, List.filled(count, 0))
     }
   })
 

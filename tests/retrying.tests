@@ -63,3 +63,17 @@ test "a failure at any question changes nothing, and with none it's the same as 
   expect waiting == []
   expect_same(six, added)
 }
+
+test "parcels that are said to be alike come back too" {
+  var items = parcels([2]), waiting = parcels([2, 4, 4, 7])
+  var found = poset.sort(items, by_number)
+  expect found.add_alike_from(
+    edit items,
+    edit waiting,
+    unless_seven,
+    parcel => parcel.number,
+  ) fails Unweighed { number: 7 }
+
+  expect numbers_of(waiting) == [2, 4, 4, 7]
+  expect numbers_of(items) == [2] and found.cover().chains == [[0]]
+}
