@@ -127,19 +127,19 @@ fn all_above(slots: Slots, lows: [Size]) -> BitSet {
 fn greedy_links(slots: Slots) -> Links {
   claim result.fit(slots)
 
-  // Only the last top of each group is listed. The slots before it in its group are tops too.
-  var links = Links.new(slots.size()), tops = List<Size>()
+  // The groups that have tops, and how many each has, which are its first slots.
+  var links = Links.new(slots.size()), tops = List<Size>(), top_counts = copy slots.counts
   for slot, group in slots.group_of {
     invariant every later in slot..slots.group_of.size { links.down[later] is none }
 
     lesser = slots.relation.below[group]
-    if tops.find_last_where(top => lesser.has(slots.group_of[top])) is some(at) {
-      top = tops[at]
-      _ = links.link(top, slot)
-      if top > slots.starts[slots.group_of[top]] { tops[at] = top - 1 } else { _ = tops.remove(at) }
+    if tops.find_last_where(low => lesser.has(low)) is some(at) {
+      low = tops[at]
+      _ = links.link(slots.starts[low] + top_counts[low] - 1, slot)
+      if top_counts[low] > 1 { top_counts[low] -= 1 } else { _ = tops.remove(at) }
     }
 
-    if slot + 1 == slots.end(group) { tops.push(slot) }
+    if slot == slots.starts[group] { tops.push(group) }
   }
 
   links

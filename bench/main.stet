@@ -33,10 +33,17 @@ fn measure(shape: Str, points_and_spares: [Point]) {
       + "{neighbors} neighbors in {(Clock.monotonic() - after_cover).ms()} ms"
   )
 
+  measure_checked(points)
   measure_urgent(sorted)
   for count in [1, spare_count] {
     measure_changes(sorted, points, points_and_spares[points.size..][..count])
   }
+}
+
+fn measure_checked(points: [Point]) {
+  start = Clock.monotonic()
+  _ = poset.sort_checked(points, (a, b) => Comparison.of(is_within(a, b), is_within(b, a)))
+  Console.print("  every pair checked in {(Clock.monotonic() - start).ms()} ms")
 }
 
 // Times bringing forward a hundred points, and then all of them, from the end of the list back.
