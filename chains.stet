@@ -131,6 +131,9 @@ fn greedy_links(slots: Slots) -> Links {
   var links = Links.new(slots.size()), tops = List<Size>(), top_counts = copy slots.counts
   for slot, group in slots.group_of {
     invariant every later in slot..slots.group_of.size { links.down[later] is none }
+    invariant links.fit(slots) and top_counts.size == slots.counts.size
+    invariant every low in tops { low < top_counts.size }
+    invariant every low, count in top_counts { 0 < count <= slots.counts[low] }
 
     lesser = slots.relation.below[group]
     if tops.find_last_where(low => lesser.has(low)) is some(at) {

@@ -11,9 +11,9 @@ part proofs/poset
 import bitset { BitSet }
 import ./buckets { are_buckets, is_partition, positions_by_label }
 import ./chains { SlotChains, fewest_chains }
-import ./comparison { is_consistent, says }
+import ./comparison { are_alike, is_consistent, says }
 import ./discovery { Groups }
-import ./kinds { first_of_each_kind }
+import ./kinds { are_true_kinds, first_of_each_kind, share_a_kind }
 import ./layers { layer_numbers }
 import ./neighbors { are_neighbors, groups_just_above, groups_just_below }
 import ./order { are_members, is_first_free, puts_lesser_first, stable_order }
@@ -56,7 +56,7 @@ pub data Cover {
 // `sort_checked`.
 pub fn sort<T, E>(items: [T], compare: fn(T, T) -> Comparison fails E) -> Poset
     fails E | Inconsistent {
-  claim if succeeds { result.size() == items.size }
+  claim if succeeds { result.size() == items.size and result.has_nothing_alike() }
 
   // An item is only ever compared with an earlier one, and no pair is compared twice.
   claim before discovery.ask(_, later, earlier) {
@@ -170,8 +170,26 @@ pub fn sort_alike<T, E, K: Key + Owned + Copy>(
   compare: fn(T, T) -> Comparison fails E,
   kind_of: fn(T) -> K?,
 ) -> Poset fails E | Inconsistent {
+  spec is_right = is_consistent(items, compare) and are_true_kinds(items, compare, kind_of)
+
+  claim if succeeds { result.size() == items.size }
+  claim before discovery.ask(_, later, earlier) {
+    earlier < later and discovery.ask(first: later, second: earlier) never called
+  }
+
+  claim if succeeds {
+    discovery.ask never failed and every discovery.ask(_, a, b) returned answer {
+      b < a < items.size and result.compare(a, b) == answer and says(items, compare, a, b, answer)
+    }
+  }
+
+  // If what's said is true, it succeeds, and knows what the comparison would say of any two items.
+  claim if is_right { succeeds and result.is_sort_by_kind(items, compare, kind_of) }
+
   firsts = first_of_each_kind(items.map(item => kind_of(item)))
-  Poset.of(discovery.discover(Groups.new(), items, compare, firsts))
+  groups = discovery.discover(Groups.new(), items, compare, firsts)
+  proof if is_right { discovery.knows_every_pair(groups, items, compare) }
+  Poset.of(groups)
 }
 
 // Puts the `added` items at the end of `items`, and sorts them into the result. `items` has to be
@@ -236,7 +254,6 @@ pub fn Poset.add_from<T, E>(
   compare: fn(T, T) -> Comparison fails E,
 ) fails E | Inconsistent {
   spec lengthened = old items + old waiting
-  spec was_right = (old self).is_sort_of(old items, compare) and is_consistent(lengthened, compare)
 
   require items.size == @size()
 
@@ -247,7 +264,13 @@ pub fn Poset.add_from<T, E>(
     identical(self, old self) and identical(items, old items) and identical(waiting, old waiting)
   }
 
-  claim if was_right { succeeds and @is_sort_of(items, compare) }
+  // Like `add`, it gives a consistent comparison's answers, even where some items were said to be
+  // alike, so long as those still are.
+  claim if (old self).can_lengthen(old items, lengthened, compare) {
+    succeeds and @has_answers_of(items, compare)
+  }
+
+  claim if (old self).has_nothing_alike() { @has_nothing_alike() }
 
   @lengthen(edit items, edit waiting, compare, [])
 }
@@ -261,7 +284,34 @@ pub fn Poset.add_alike_from<T, E, K: Key + Owned + Copy>(
   compare: fn(T, T) -> Comparison fails E,
   kind_of: fn(T) -> K?,
 ) fails E | Inconsistent {
+  spec lengthened = old items + old waiting
+  spec was_right = (old self).is_sort_by_kind(old items, compare, kind_of)
+    and is_consistent(lengthened, compare)
+    and are_true_kinds(lengthened, compare, kind_of)
+
   require items.size == @size()
+
+  // However it ends, no item is lost, repeated or moved past another.
+  claim identical(items + waiting, lengthened)
+  claim if succeeds { waiting.is_empty() and @size() == items.size }
+  claim if fails {
+    identical(self, old self) and identical(items, old items) and identical(waiting, old waiting)
+  }
+
+  claim before discovery.ask(_, later, earlier) {
+    earlier < later
+      and later >= old @size()
+      and discovery.ask(first: later, second: earlier) never called
+  }
+
+  claim if succeeds {
+    discovery.ask never failed and every discovery.ask(_, a, b) returned answer {
+      b < a < @size() and @compare(a, b) == answer and says(items, compare, a, b, answer)
+    }
+  }
+
+  // If what's said is true, it succeeds, and knows what the comparison would say of any two items.
+  claim if was_right { succeeds and @is_sort_by_kind(items, compare, kind_of) }
 
   firsts = first_of_each_kind(items.map(item => kind_of(item)) + waiting.map(item => kind_of(item)))
   @lengthen(edit items, edit waiting, compare, firsts)
@@ -275,16 +325,28 @@ fn Poset.lengthen<T, E>(
   compare: fn(T, T) -> Comparison fails E,
   firsts: [Size],
 ) fails E | Inconsistent {
+  spec lengthened = old items + old waiting
+  spec was_right = (old self).can_lengthen(old items, lengthened, compare)
+    and discovery.are_truly_alike(lengthened, compare, firsts)
+
   proved require items.size == @size()
+  claim if succeeds { identical(items, lengthened) and waiting.is_empty() }
+  claim if was_right { succeeds and @has_answers_of(items, compare) }
+  claim if (old @groups).keeps_to(firsts) { @groups.keeps_to(firsts) }
 
   if waiting.is_empty() { return }
 
   items.append(replace(edit waiting, []))
+  proof if was_right {
+    discovery.follows_longer_list(@groups, old items, items, compare)
+  }
+
   groups = discovery.discover(@groups, items, compare, firsts) catch failure {
     waiting = items.split_off(@size())
     fail failure
   }
 
+  proof if was_right { discovery.knows_every_pair(groups, items, compare) }
   self = Poset.of(groups)
 }
 
@@ -304,7 +366,10 @@ pub fn Poset.remove<T>(edit self, edit items: List<T>, positions: [Size]) {
 
   // The items that are left stand as they did, even where that was learned through one that went.
   claim every a, old_a in left {
-    every b, old_b in left { @is_at_most(a, b) == (old self).is_at_most(old_a, old_b) }
+    every b, old_b in left {
+      @is_at_most(a, b) == (old self).is_at_most(old_a, old_b)
+        and @is_alike(a, b) == (old self).is_alike(old_a, old_b)
+    }
   }
 
   // As a `require`, this would give every caller a warning about a slow guard.
@@ -504,28 +569,49 @@ pub fn Poset.cover(self) -> Cover {
     every earlier in 0..pick { not @is_equal(earlier, pick) }
   }
 
-  slots = Slots.new(@groups.relation, List.filled_by(@members.size, group => @slot_count(group)))
+  slots = @slots()
   found = fewest_chains(slots)
   labels = @order.map(item => found.chain_of[@slot_of(slots, item)])
   places = positions_by_label(labels, found.picks.size)
   chains = places.map(chain => chain.map(place => @order[place]))
-  proof chains_follow_order(self, labels, places, chains)
+  incomparable = found.picks.map(slot => @first_in(slots, slot))
+  proof {
+    chains_follow_slots(self, slots, found, labels)
+    chains_follow_order(self, labels, places, chains)
+    picks_follow_slots(self, slots, found, labels, incomparable)
+  }
 
-  Cover { chains, incomparable: found.picks.map(slot => @first_in(slots, slot)) }
+  Cover { chains, incomparable }
 }
 
 // Equal items share a slot, and alike items have one each, in the input's order.
-fn Poset.slot_count(self, group: Size) -> Size {
-  if @groups.bonds[group] == :alike { @members[group].size } else { 1 }
+fn Poset.slots(self) -> Slots {
+  claim never panics
+  claim @has_slots(result)
+
+  counts: List<Size> = List.filled_by(@members.size, group => {
+    if @groups.bonds[group] == :alike { @members[group].size } else { 1 }
+  })
+
+  Slots.new(@groups.relation, counts)
 }
 
 fn Poset.slot_of(self, slots: Slots, item: Size) -> Size {
+  proved require @has_slots(slots), item < @size()
+  claim never panics
+  claim @is_in_slot(slots, item, result)
+
   group = @groups.group_of[item]
   if @groups.bonds[group] != :alike { return slots.starts[group] }
   slots.starts[group] + @members[group].partition_point(other => other < item)
 }
 
 fn Poset.first_in(self, slots: Slots, slot: Size) -> Size {
+  proved require @has_slots(slots), slot < slots.group_of.size
+  claim never panics
+  claim @is_in_slot(slots, result, slot)
+  claim every earlier in 0..result { not @is_equal(earlier, result) }
+
   group = slots.group_of[slot]
   @members[group][slot - slots.starts[group]]
 }
@@ -552,7 +638,7 @@ fn Poset.items_in(self, chosen: BitSet) -> List<Size> {
 // The claims above are written in these terms.
 
 // The result is for as many items as these, and has the comparison's answer for every two of them.
-pub spec fn Poset.is_sort_of<T, E>(
+pub spec fn Poset.has_answers_of<T, E>(
   self,
   items: [T],
   compare: fn(T, T) -> Comparison fails E,
@@ -561,6 +647,50 @@ pub spec fn Poset.is_sort_of<T, E>(
     every b in 0..items.size {
       a == b or (compare(items[a], items[b]) returns answer and @compare(a, b) == answer)
     }
+  }
+}
+
+// The same, and no items have been taken as alike.
+pub spec fn Poset.is_sort_of<T, E>(
+  self,
+  items: [T],
+  compare: fn(T, T) -> Comparison fails E,
+) -> Bool {
+  @has_answers_of(items, compare) and @has_nothing_alike()
+}
+
+// The same, except that items of one kind may have been taken as alike.
+pub spec fn Poset.is_sort_by_kind<T, E, K: Key + Owned + Copy>(
+  self,
+  items: [T],
+  compare: fn(T, T) -> Comparison fails E,
+  kind_of: fn(T) -> K?,
+) -> Bool {
+  @has_answers_of(items, compare) and every a in 0..@size() {
+    every b in 0..@size() {
+      if @is_alike(a, b) { share_a_kind(items, kind_of, a, b) }
+    }
+  }
+}
+
+// The result has the comparison's answers for `items`. In the `longer` list that's still
+// consistent, and no new item tells apart two that have been taken as alike.
+pub spec fn Poset.can_lengthen<T, E>(
+  self,
+  items: [T],
+  longer: [T],
+  compare: fn(T, T) -> Comparison fails E,
+) -> Bool {
+  @has_answers_of(items, compare) and is_consistent(longer, compare) and every a in 0..@size() {
+    every b in 0..@size() {
+      if @is_alike(a, b) { are_alike(longer, compare, a, b) }
+    }
+  }
+}
+
+pub spec fn Poset.has_nothing_alike(self) -> Bool {
+  every a in 0..@size() {
+    every b in 0..@size() { not @is_alike(a, b) }
   }
 }
 

@@ -3,8 +3,9 @@
 part proofs/proved
 
 import ./buckets { is_partition }
-import ./comparison { Comparison, is_consistent }
+import ./comparison { Comparison, are_alike, is_consistent }
 import ./discovery { Inconsistent }
+import ./kinds { are_true_kinds }
 import ./order { is_among, is_first_free, is_free }
 import ./poset { Cover, Poset }
 
@@ -53,6 +54,36 @@ pub fn add_from_by_table(
   found.add_from(edit items, edit waiting, (a, b) => answers.get((a, b)) else fail NoAnswer {})
 }
 
+pub fn sort_alike_by_table(
+  items: [Size],
+  answers: Map<(Size, Size), Comparison>,
+  kinds: Map<Size, Int>,
+) -> Poset {
+  claim never panics except ["deep recursion"]
+  claim terminates
+
+  poset.sort_alike(items, (a, b) => answers.get((a, b)) else fail NoAnswer {}, a => kinds.get(a))
+}
+
+pub fn add_alike_by_table(
+  edit found: Poset,
+  edit items: List<Size>,
+  edit waiting: List<Size>,
+  answers: Map<(Size, Size), Comparison>,
+  kinds: Map<Size, Int>,
+) {
+  require items.size == found.size()
+  claim never panics except ["deep recursion"]
+  claim terminates
+
+  found.add_alike_from(
+    edit items,
+    edit waiting,
+    (a, b) => answers.get((a, b)) else fail NoAnswer {},
+    a => kinds.get(a),
+  )
+}
+
 pub fn remove_in_range(edit found: Poset, edit items: List<Size>, positions: [Size]) {
   require items.size == found.size(), every position in positions { position < items.size }
   claim never panics
@@ -75,11 +106,14 @@ claim before watched(_, _, _) inside discovery.ask { watched never called }
 export fn sort_watched(
   take items: List<Size>,
   take added: List<Size>,
+  take waiting: List<Size>,
   answers: Map<(Size, Size), Comparison>,
 ) fails NoAnswer | Inconsistent {
   var found = poset.sort(items, (a, b) => watched(answers, a, b))
   found.add(edit items, added, (a, b) => watched(answers, a, b))
   _ = poset.sort_checked(items, (a, b) => watched(answers, a, b))
+  found = poset.sort_alike(items, (a, b) => watched(answers, a, b), a => Int(a))
+  found.add_alike_from(edit items, edit waiting, (a, b) => watched(answers, a, b), a => Int(a))
 }
 
 fn watched(answers: Map<(Size, Size), Comparison>, a: Size, b: Size) -> Comparison {
@@ -95,27 +129,29 @@ pub fn remove_from_sort<T, E>(
   compare: fn(T, T) -> Comparison fails E,
 ) {
   claim if (old found).is_sort_of(old items, compare) { found.is_sort_of(items, compare) }
+  claim if (old found).has_answers_of(old items, compare) { found.has_answers_of(items, compare) }
 
   found.remove(edit items, positions)
 }
 
-// And then a fresh sort of the current list succeeds, and gives the same answers.
+// And then a fresh sort of the current list succeeds, and gives the same answers, though it isn't
+// told what's alike.
 pub fn sort_afresh<T, E>(
   changed: Poset,
   items: [T],
   compare: fn(T, T) -> Comparison fails E,
 ) -> Poset {
-  claim if changed.is_sort_of(items, compare) { succeeds and stand_alike(changed, result) }
+  claim if changed.has_answers_of(items, compare) { succeeds and stand_the_same(changed, result) }
 
-  proof if changed.is_sort_of(items, compare) {
+  proof if changed.has_answers_of(items, compare) {
     sorted_items_are_consistent(changed, items, compare)
   }
 
   poset.sort(items, compare)
 }
 
-pub proof fn answer_alike(one: Poset, other: Poset) {
-  require stand_alike(one, other)
+pub proof fn give_same_answers(one: Poset, other: Poset) {
+  require stand_the_same(one, other)
   claim one.order == other.order
   claim one.layers() == other.layers()
   claim every item in 0..one.size() {
@@ -133,7 +169,7 @@ pub proof fn answer_alike(one: Poset, other: Poset) {
   one_for_each_chain(one, other.cover().chains, one.cover().incomparable)
 }
 
-pub spec fn stand_alike(one: Poset, other: Poset) -> Bool {
+pub spec fn stand_the_same(one: Poset, other: Poset) -> Bool {
   one.size() == other.size() and every a in 0..one.size() {
     every b in 0..one.size() { one.compare(a, b) == other.compare(a, b) }
   }
@@ -188,6 +224,42 @@ pub fn change_sets(edit sets: List<u8>, positions: [Size], take added: List<u8>)
 }
 
 fn by_inclusion(a: u8, b: u8) -> Comparison { Comparison.of(a & b == a, a & b == b) }
+
+// And nor are those about alike items: cubes of one size are, through a removal and an addition.
+pub fn change_cubes(edit sides: List<u8>, positions: [Size], edit waiting: List<u8>) -> Poset {
+  claim succeeds and result.has_answers_of(sides, by_side)
+
+  prove is_consistent(sides, by_side) and are_true_kinds(sides, by_side, own_side)
+  var found = poset.sort_alike(sides, by_side, own_side)
+  prove found.is_sort_by_kind(sides, by_side, own_side)
+  found.remove(edit sides, positions)
+  prove found.is_sort_by_kind(sides, by_side, own_side)
+  prove is_consistent(sides + waiting, by_side)
+  prove are_true_kinds(sides + waiting, by_side, own_side)
+  found.add_alike_from(edit sides, edit waiting, by_side, own_side)
+  found
+}
+
+fn by_side(a: u8, b: u8) -> Comparison { Comparison.of(a < b, b < a) }
+
+fn own_side(side: u8) -> u8? { side }
+
+// Items that are truly alike never share a chain, whether or not that was said.
+pub fn cover_apart<T, E>(
+  found: Poset,
+  items: [T],
+  compare: fn(T, T) -> Comparison fails E,
+) -> Cover {
+  claim if found.has_answers_of(items, compare) {
+    every chain in result.chains {
+      every a in chain {
+        every b in chain { not are_alike(items, compare, a, b) }
+      }
+    }
+  }
+
+  found.cover()
+}
 
 // Equal items have the same neighbors, and aren't each other's.
 pub proof fn ties_share_neighbors(found: Poset, a: Size, b: Size) {

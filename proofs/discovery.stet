@@ -45,14 +45,13 @@ pub proof fn knows_every_pair<T, E>(
   require is_consistent(items, compare), groups.follows(items, compare)
   claim every a in 0..items.size {
     every b in 0..items.size {
-      a == b
-        or (compare(items[a], items[b]) returns answer
-          and groups.relation.compare(groups.group_of[a], groups.group_of[b]) == answer)
+      a == b or (compare(items[a], items[b]) returns answer and groups.compare(a, b) == answer)
     }
   }
 }
 
-// Groups that know every pair of their own items follow any list that starts with those.
+// Groups that know every pair of their own items follow any list that starts with those, so long
+// as it doesn't tell alike ones apart.
 pub proof fn follows_longer_list<T, E>(
   groups: Groups,
   items: [T],
@@ -63,9 +62,13 @@ pub proof fn follows_longer_list<T, E>(
   require every at in 0..items.size { identical(longer[at], items[at]) }
   require every a in 0..items.size {
     every b in 0..items.size {
-      a == b
-        or (compare(items[a], items[b]) returns answer
-          and groups.relation.compare(groups.group_of[a], groups.group_of[b]) == answer)
+      a == b or (compare(items[a], items[b]) returns answer and groups.compare(a, b) == answer)
+    }
+  }
+
+  require every a in 0..items.size {
+    every b in 0..items.size {
+      if groups.is_alike(a, b) { are_alike(longer, compare, a, b) }
     }
   }
 

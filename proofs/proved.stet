@@ -5,7 +5,7 @@ proof fn sorted_items_are_consistent<T, E>(
   items: [T],
   compare: fn(T, T) -> Comparison fails E,
 ) {
-  require found.is_sort_of(items, compare)
+  require found.has_answers_of(items, compare)
   claim is_consistent(items, compare)
 
   prove every a in 0..items.size {
@@ -16,7 +16,7 @@ proof fn sorted_items_are_consistent<T, E>(
 }
 
 proof fn same_relations(one: Poset, other: Poset) {
-  require stand_alike(one, other)
+  require stand_the_same(one, other)
   claim every a in 0..one.size() {
     every b in 0..one.size() {
       one.is_less(a, b) == other.is_less(a, b) and one.is_at_most(a, b) == other.is_at_most(a, b)
@@ -26,7 +26,7 @@ proof fn same_relations(one: Poset, other: Poset) {
 
 // The same items are free for each place in turn, so the same one is the earliest.
 proof fn same_order(one: Poset, other: Poset, end: Size) {
-  require stand_alike(one, other), end <= one.size()
+  require stand_the_same(one, other), end <= one.size()
   claim one.order[..end] == other.order[..end]
 
   if end > 0 {
@@ -37,7 +37,7 @@ proof fn same_order(one: Poset, other: Poset, end: Size) {
 }
 
 proof fn same_neighbors(one: Poset, other: Poset, item: Size) {
-  require stand_alike(one, other), item < one.size()
+  require stand_the_same(one, other), item < one.size()
   claim one.just_above(item) == other.just_above(item)
   claim one.just_below(item) == other.just_below(item)
 
@@ -83,7 +83,7 @@ spec fn are_layers(found: Poset, layers: [List<Size>]) -> Bool {
 }
 
 proof fn same_layers(found: Poset, other: Poset, these: [List<Size>], those: [List<Size>]) {
-  require stand_alike(found, other), are_layers(found, these), are_layers(other, those)
+  require stand_the_same(found, other), are_layers(found, these), are_layers(other, those)
   claim these == those
 
   same_relations(found, other)
