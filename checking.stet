@@ -78,7 +78,10 @@ fn Groups.add_checked<T, E>(edit self, items: [T], compare: fn(T, T) -> Comparis
     if equal_to is none and placement.is_open(group) {
       if @settle(group, edit placement, items, compare) == :equal { equal_to = group }
     } else {
-      proof if was_right { answers_truly(items, compare, first, second) }
+      proof if was_right {
+        settled_truly(self, placement, equal_to, second, items, compare)
+      }
+
       answer = ask(items, first, second, compare)
       if answer != @settled(placement, equal_to, group) {
         fail Inconsistent { first, second, answer }
@@ -86,7 +89,16 @@ fn Groups.add_checked<T, E>(edit self, items: [T], compare: fn(T, T) -> Comparis
     }
   }
 
-  if equal_to is some(own) { @join(@leaders[own], :equal) } else { @add_group(placement) }
+  if equal_to is some(own) {
+    leader = @leaders[own]
+    @join(leader, :equal)
+    proof if was_right {
+      joining_follows(old self, self, leader, :equal, items, compare)
+    }
+  } else {
+    @add_group(placement)
+    proof if was_right { new_group_follows(old self, self, placement, items, compare) }
+  }
 }
 
 // How the next item has to stand to a group that isn't open, or to any once it's equal to one.

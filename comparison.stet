@@ -69,6 +69,8 @@ pub spec fn are_alike<T, E>(
   a: Int,
   b: Int,
 ) -> Bool {
+  opaque
+
   not is_at_most(items, compare, a, b)
     and not is_at_most(items, compare, b, a)
     and every other in 0..items.size {

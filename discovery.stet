@@ -92,7 +92,12 @@ internal fn discover<T, E>(
     invariant if known.keeps_to(firsts) { groups.keeps_to(firsts) }
 
     if firsts.get(item) is some(first) and first < item {
+      spec before = groups
+      proof if was_right { true_bond_fits(groups, first, :alike, items, compare) }
       groups.join(first, :alike)
+      proof if was_right {
+        joining_follows(before, groups, first, :alike, items, compare)
+      }
     } else {
       groups.add_item(items, compare)
     }
@@ -142,20 +147,21 @@ fn Groups.add_item<T, E>(edit self, items: [T], compare: fn(T, T) -> Comparison 
     }
 
     if @search(run, edit placement, items, compare) is some(group) {
-      return @join(@leaders[group], :equal)
+      leader = @leaders[group]
+      proof if was_right { true_bond_fits(self, leader, :equal, items, compare) }
+      proof equal_item_agrees(@relation, placement, group)
+      @join(leader, :equal)
+      proof if was_right {
+        joining_follows(old self, self, leader, :equal, items, compare)
+      }
+
+      return
     }
   }
 
   prove every group in 0..@leaders.size { not placement.is_open(group) }
-  prove if was_right {
-    every group in 0..@leaders.size {
-      placement.lesser.has(group) == is_at_most(items, compare, @leaders[group], @group_of.size)
-        and placement.greater.has(group)
-          == is_at_most(items, compare, @group_of.size, @leaders[group])
-    }
-  }
-
   @add_group(placement)
+  proof if was_right { new_group_follows(old self, self, placement, items, compare) }
 }
 
 // Settles how the next item stands to each group of a run, unless it finds a group that the item is
@@ -285,6 +291,13 @@ fn ask<T, E>(
 // Puts the next item in the group of an earlier one, unless that group has the other bond.
 fn Groups.join(edit self, earlier: Size, bond: Bond) {
   proved require earlier < @group_of.size
+  claim succeeds == (old self).may_join(earlier, bond)
+  claim if succeeds { @is_joined(old self, earlier, bond) and @extends(old self) }
+  claim if succeeds and bond == :equal {
+    @has_same_alike(old self) and every other, group in old @group_of {
+      @compare(old @group_of.size, other) == @relation.compare(@group_of[earlier], group)
+    }
+  }
 
   group = @group_of[earlier]
   if @bonds[group] is some(held) and held != bond {
@@ -302,6 +315,11 @@ fn Groups.add_group(edit self, placement: Placement) {
   claim @group_of == old @group_of + [old @leaders.size]
   claim @bonds == old @bonds + [none]
   claim @relation.extends(old @relation, placement.lesser, placement.greater)
+  claim @extends(old self) and @has_same_alike(old self)
+  claim every other, group in old @group_of {
+    @compare(old @group_of.size, other)
+      == Comparison.of(placement.greater.has(group), placement.lesser.has(group))
+  }
 
   group = @relation.size()
   join_run(edit @runs, group, placement)
@@ -430,6 +448,8 @@ pub spec fn Groups.follows<T, E>(
   items: [T],
   compare: fn(T, T) -> Comparison fails E,
 ) -> Bool {
+  opaque
+
   (every item, group in @group_of {
     if @is_alike(item, @leaders[group]) {
       are_alike(items, compare, item, @leaders[group])

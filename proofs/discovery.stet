@@ -36,6 +36,121 @@ proof fn answers_truly<T, E>(
   claim compare(items[a], items[b]) returns answer and answer == standing(items, compare, a, b)
 }
 
+spec fn Groups.may_join(self, earlier: Size, bond: Bond) -> Bool {
+  require earlier < @group_of.size
+
+  @bonds[@group_of[earlier]] is not some(held) or held == bond
+}
+
+// There's one more item than before, in the group of an earlier one, and nothing else has changed.
+spec fn Groups.is_joined(self, before: Groups, earlier: Size, bond: Bond) -> Bool {
+  require earlier < before.group_of.size
+
+  group = before.group_of[earlier]
+  identical(@relation, before.relation)
+    and @leaders == before.leaders
+    and @group_of == before.group_of + [group]
+    and @bonds == before.bonds.with_item_at(group, bond)
+}
+
+// The groups are right so far, and the next item really has this bond with an earlier one.
+spec fn Groups.is_true_bond<T, E>(
+  self,
+  earlier: Size,
+  bond: Bond,
+  items: [T],
+  compare: fn(T, T) -> Comparison fails E,
+) -> Bool {
+  next = @group_of.size
+  earlier < next < items.size
+    and is_consistent(items, compare)
+    and @follows(items, compare)
+    and match bond {
+      :equal => standing(items, compare, next, earlier) == :equal
+      :alike => are_alike(items, compare, next, earlier)
+    }
+}
+
+proof fn true_bond_fits<T, E>(
+  groups: Groups,
+  earlier: Size,
+  bond: Bond,
+  items: [T],
+  compare: fn(T, T) -> Comparison fails E,
+) {
+  require groups.is_true_bond(earlier, bond, items, compare)
+  claim groups.may_join(earlier, bond)
+}
+
+proof fn joining_follows<T, E>(
+  before: Groups,
+  after: Groups,
+  earlier: Size,
+  bond: Bond,
+  items: [T],
+  compare: fn(T, T) -> Comparison fails E,
+) {
+  require before.is_true_bond(earlier, bond, items, compare), before.may_join(earlier, bond)
+  require after.is_joined(before, earlier, bond)
+  claim after.follows(items, compare)
+}
+
+// An item that could be equal to a group stands as that does to the groups that are settled.
+proof fn equal_item_agrees(relation: Relation, placement: Placement, own: Size) {
+  require placement.fits(relation), own < relation.below.size, placement.allows(own, :equal)
+  claim every group in 0..relation.below.size {
+    placement.is_open(group) or placement.knows(group, relation.compare(own, group))
+  }
+}
+
+proof fn new_group_follows<T, E>(
+  before: Groups,
+  after: Groups,
+  placement: Placement,
+  items: [T],
+  compare: fn(T, T) -> Comparison fails E,
+) {
+  require before.follows(items, compare), placement.fits(before.relation)
+  require placement.is_true(before.standings(items, compare), before.relation)
+  require every group in 0..before.leaders.size { not placement.is_open(group) }
+  require after.leaders == before.leaders + [before.group_of.size]
+  require after.group_of == before.group_of + [before.leaders.size]
+  require after.bonds == before.bonds + [none]
+  require after.relation.extends(before.relation, placement.lesser, placement.greater)
+  claim after.follows(items, compare)
+
+  prove every group, leader in before.leaders {
+    placement.lesser.has(group) == is_at_most(items, compare, leader, before.group_of.size)
+      and placement.greater.has(group) == is_at_most(items, compare, before.group_of.size, leader)
+  }
+}
+
+// A consistent comparison gives the answer that a checked sort expects.
+proof fn settled_truly<T, E>(
+  groups: Groups,
+  placement: Placement,
+  equal_to: Size?,
+  earlier: Size,
+  items: [T],
+  compare: fn(T, T) -> Comparison fails E,
+) {
+  spec truth = groups.standings(items, compare)
+
+  require earlier < groups.group_of.size < items.size
+  require is_consistent(items, compare), groups.follows(items, compare), groups.keeps_to([])
+  require placement.fits(groups.relation), placement.is_true(truth, groups.relation)
+  require if equal_to is some(own) {
+    own < groups.leaders.size and truth[own] == :equal
+  } else {
+    not placement.is_open(groups.group_of[earlier])
+  }
+
+  claim compare(items[groups.group_of.size], items[earlier]) returns answer
+    and answer == groups.settled(placement, equal_to, groups.group_of[earlier])
+
+  answers_truly(items, compare, groups.group_of.size, earlier)
+}
+
 pub proof fn knows_every_pair<T, E>(
   groups: Groups,
   items: [T],

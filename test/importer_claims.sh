@@ -39,6 +39,39 @@ fn replace_oldest(edit sorted: Poset, edit frames: List<Frame>, frame: Frame) {
   sorted.remove(edit frames, [0])
 }
 
+fn restock(edit sorted: Poset, edit frames: List<Frame>, frame: Frame) {
+  spec was_sorted = (old sorted).is_sort_of(old frames, by_size)
+
+  require frames.size == sorted.size()
+  claim if was_sorted { succeeds and sorted.is_sort_of(frames, by_size) }
+
+  sorted.add(edit frames, [frame], by_size)
+}
+
+fn deliver(edit sorted: Poset, edit frames: List<Frame>, edit waiting: List<Frame>) {
+  require frames.size == sorted.size()
+  claim frames + waiting == old frames + old waiting
+
+  sorted.add_from(edit frames, edit waiting, by_size)
+}
+
+fn check(frames: [Frame]) -> Poset {
+  claim never panics
+  claim succeeds and result.is_sort_of(frames, by_size)
+
+  poset.sort_checked(frames, by_size)
+}
+
+fn by_fit(a: Frame, b: Frame) -> Comparison {
+  if a == b { :incomparable } else { by_size(a, b) }
+}
+
+fn nest(frames: [Frame]) -> Poset {
+  claim succeeds and result.has_answers_of(frames, by_fit)
+
+  poset.sort_alike(frames, by_fit, frame => frame)
+}
+
 fn work_list(sorted: Poset, first: Size) -> List<Size> {
   require first < sorted.size()
   claim never panics
@@ -52,6 +85,10 @@ fn main() {
   var frames: List<Frame> = [Frame { width: 2, height: 3 }]
   var sorted = poset.sort(frames, by_size)
   replace_oldest(edit sorted, edit frames, Frame { width: 4, height: 1 })
+  restock(edit sorted, edit frames, Frame { width: 4, height: 4 })
+  var waiting: List<Frame> = [Frame { width: 4, height: 4 }]
+  deliver(edit sorted, edit frames, edit waiting)
+  Console.print("{check(frames).order} {nest(frames).order}")
   Console.print("{stack(frames).chains}")
   Console.print("{work_list(sorted, 0)}")
 }
