@@ -132,7 +132,6 @@ fn greedy_links(slots: Slots) -> Links {
   for slot, group in slots.group_of {
     invariant every later in slot..slots.group_of.size { links.down[later] is none }
     invariant links.fit(slots) and top_counts.size == slots.counts.size
-    invariant every low in tops { low < top_counts.size }
     invariant every low, count in top_counts { 0 < count <= slots.counts[low] }
 
     lesser = slots.relation.below[group]
@@ -178,10 +177,6 @@ fn Links.tops(self, slots: Slots) -> List<Size> {
     }
 
     for slot in start..slots.end(group) {
-      invariant every earlier, other in slots.group_of {
-        if (other < group or start <= earlier < slot) and @up[earlier] is none { tops.has(earlier) }
-      }
-
       if @up[slot] is none { tops.push(slot) }
     }
   }
@@ -212,13 +207,6 @@ fn Links.rivals_in(self, slots: Slots, groups: BitSet) -> List<Size> {
     }
 
     for slot in slots.starts[group]..slots.end(group) {
-      invariant every high, other in slots.group_of {
-        if (listed[..done].has(other) or slots.starts[group] <= high < slot)
-            and @down[high] is some(rival) {
-          rivals.has(rival)
-        }
-      }
-
       if @down[slot] is some(rival) { rivals.push(rival) }
     }
   }

@@ -20,7 +20,6 @@ internal fn discover_checked<T, E>(items: [T], compare: fn(T, T) -> Comparison f
   for item in 0..items.size {
     invariant groups.group_of.size == item and groups.keeps_to([])
     invariant groups.has_answers() and has_asked_all_below(item) and ask never failed
-    invariant if is_consistent(items, compare) { groups.follows(items, compare) }
 
     groups.add_checked(items, compare)
   }

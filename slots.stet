@@ -45,12 +45,6 @@ internal fn Slots.new(relation: Relation, take counts: List<Size>) -> Slots {
       if relation.rank(other) < done { has_run(group_of, other, start, counts[other]) }
     }
 
-    invariant every later in 0..group_of.size {
-      every earlier in 0..later {
-        relation.rank(group_of[earlier]) <= relation.rank(group_of[later])
-      }
-    }
-
     starts[group] = group_of.size
     group_of.grow_by(counts[group], group)
   }

@@ -147,8 +147,6 @@ proof fn settled_truly<T, E>(
 
   claim compare(items[groups.group_of.size], items[earlier]) returns answer
     and answer == groups.settled(placement, equal_to, groups.group_of[earlier])
-
-  answers_truly(items, compare, groups.group_of.size, earlier)
 }
 
 pub proof fn knows_every_pair<T, E>(

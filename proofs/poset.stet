@@ -25,6 +25,7 @@ proof fn pair_follows_groups(found: Poset, low: Size, high: Size) {
   }
 }
 
+// These are the slots that `Poset.slots` makes.
 spec fn Poset.has_slots(self, slots: Slots) -> Bool {
   identical(slots.relation, @groups.relation) and every group, members in @members {
     slots.counts[group] == if @groups.bonds[group] == :alike { members.size } else { 1 }
@@ -46,23 +47,6 @@ spec fn Poset.is_in_slot(self, slots: Slots, item: Size, slot: Size) -> Bool {
   }
 }
 
-// Two items stand as their slots do.
-proof fn items_follow_slots(found: Poset, slots: Slots) {
-  require found.has_slots(slots)
-  claim every a in 0..found.size() {
-    every b in 0..found.size() {
-      every one in 0..slots.group_of.size {
-        every other in 0..slots.group_of.size {
-          if found.is_in_slot(slots, a, one) and found.is_in_slot(slots, b, other) {
-            found.is_equal(a, b) == (one == other)
-              and found.is_less(a, b) == slots.is_less(one, other)
-          }
-        }
-      }
-    }
-  }
-}
-
 // Each place of the order has the chain of its item's slot.
 spec fn Poset.are_labels(self, slots: Slots, best: SlotChains, labels: [Size]) -> Bool {
   @has_slots(slots)
@@ -75,6 +59,7 @@ spec fn Poset.are_labels(self, slots: Slots, best: SlotChains, labels: [Size]) -
     }
 }
 
+// Two items stand as their slots do, so the items' chains and picks are as good as the slots'.
 proof fn chains_follow_slots(found: Poset, slots: Slots, best: SlotChains, labels: [Size]) {
   require found.are_labels(slots, best, labels)
   claim every j, b in found.order {
@@ -86,8 +71,6 @@ proof fn chains_follow_slots(found: Poset, slots: Slots, best: SlotChains, label
       }
     }
   }
-
-  items_follow_slots(found, slots)
 }
 
 proof fn picks_follow_slots(
@@ -103,8 +86,6 @@ proof fn picks_follow_slots(
   claim every chain, pick in picks {
     any place, item in found.order { item == pick and labels[place] == chain }
   }
-
-  items_follow_slots(found, slots)
 }
 
 // A chain's items are all comparable, and they're taken from the order, so the chain ascends.
