@@ -19,7 +19,7 @@ These hold of a changed result as they do of a fresh one, and the input is then 
 11. An addition that fails leaves every answer of the result as it was. None of its items is added, and its answers are forgotten.
 12. Removing makes no comparisons, and what was learned through a removed item stays known. A removed item is never given to the comparison again.
 13. The caller's list never slips out of step with the positions unnoticed: a list of the wrong length panics.
-14. Time, memory and comparisons follow the items that are there now, and not how many have come and gone. Among 10,000 random boxes, changing one and reading the order takes under a quarter of the time of a fresh sort, and changing a hundred takes under half.
+14. Time, memory and comparisons follow the items that are there now, and not how many have come and gone. Among 10,000 random boxes that are nearly all different, changing one and reading the order takes under a quarter of the time of a fresh sort, and changing a hundred takes under half.
 15. With urgent items brought forward, the list has every item exactly once. Each named item comes as early as rule 2 and the places of the more urgent ones allow, so whatever is less than it comes forward too. The items that aren't brought forward follow, in the order's sequence.
 16. Bringing items forward makes no comparisons, changes no answer of the result, and remembers nothing. Among 10,000 random boxes, bringing a hundred forward takes under a quarter of the time of a fresh sort.
 17. A checked sort that succeeds has asked about every pair exactly once, agrees with every answer, and gives the ordinary sort's result. It stops at the first answer that the earlier ones rule out, and names it.
@@ -32,7 +32,8 @@ These hold of a changed result as they do of a fresh one, and the input is then 
 - An item is always `:equal` to itself, even if the comparison wouldn't say so, as with a NaN. That's never asked.
 - The comparison's first argument is always the item that's later in the input.
 - A checked sort takes the items in the input's order, and compares each with the earlier ones from the first on. That decides which answer it names, which may not be the one that `sort` would.
-- An item of a kind that's already there takes the standing of the first of that kind, even if that one was sorted without its kind. Items that are already in the result are never joined up afterwards.
+- An added item stands as the first of its kind does, even if that one was sorted without its kind. Items that are already in the result aren't made alike afterwards.
+- Once the items that were equal or alike to an item have all been removed, a new one can be either.
 - Asking about a position that isn't an item's, removing one or naming one as urgent is the caller's mistake, and panics.
 - Adding or removing nothing changes nothing, though a list of the wrong length still panics.
 - An item that's removed and added back is a new item, and is compared afresh.

@@ -38,3 +38,6 @@ Gaps 1 to 4 are still open.
 6. **A result can't be saved.** A record that holds a `Poset` can't be `Json` or `Bytes`, and only `sort` makes one. So after a restart every comparison is made again, unless the caller has kept the answers. That matters where a comparison is a measurement or a person's judgment, which is what adding was asked for. README.md doesn't say so.
 7. **Input that's already in order can have every pair compared.** Take the numbers from 0 to 9,999, where an even number is less than every larger number, and no odd one is less than anything. That's a main line with a dead end at each step, like a history of versions. Sorting it asked about all 49,995,000 pairs, even among the 5,000 that form one chain. Reversed, it took 12.7 million. No pair was settled when it was asked, so no rule is broken. But README.md's tree suggests that starting from the root is the cheap way, and here it's the dear one.
 8. **With few different boxes, changing one takes over a quarter of a sort's time.** Among 10,000 random boxes with sides from 1 to 3 or 1 to 5, it took 27% to 45%. Those sorts take under 10 ms, so this is unlikely to hurt. With sides up to 10, 20 or 30 it took as much as 34%, and from 50 on at most 21%. Does "random boxes" in rule 14 mean boxes that are nearly all different?
+
+## What became of the gaps
+`sort_checked` answers gap 1, `add_from` gap 3 and `sort_alike` gap 5. Gaps 2, 4, 6, 7 and 8 remain as limits, which README.md gives.

@@ -1,5 +1,5 @@
 #!/bin/sh
-# Adds this package to an empty project, as a user would, and runs README.md's example there.
+# Adds this package to an empty project, as a user would, and runs README.md's examples there.
 set -eu
 
 package=$PWD
@@ -10,20 +10,26 @@ cd "$project"
 stet new . tool empty > /dev/null
 stet add "$package" local/poset
 
-sed -n '/^```stet$/,/^```$/p' "$package/README.md" | sed '/^```/d' > src/main.stet
+# Each example is a whole program.
+awk '/^```/ { inside = $0 == "```stet"; count += inside; next }
+     inside { print > ("example" count ".txt") }' "$package/README.md"
 
-# A program with no claims has nothing to prove. But a `proved require` on a `pub` function here
-# makes every importer prove the package again, which is slow and can fail for their comparison.
-stet prove > report 2>&1 || { cat report; exit 1; }
-if grep '^Proved' report; then
-  echo "an importer with no claims had to prove the package's" >&2
-  exit 1
-fi
+for example in example*.txt; do
+  cp "$example" src/main.stet
 
-stet build -o example
-./example > printed
+  # A program with no claims has nothing to prove. But a `proved require` on a `pub` function here
+  # makes every importer prove the package again, which is slow and can fail for their comparison.
+  stet prove > report 2>&1 || { cat report; exit 1; }
+  if grep '^Proved' report; then
+    echo "an importer with no claims had to prove the package's" >&2
+    exit 1
+  fi
 
-# The lists in the example's comments are what it should print, one to a line.
-sed -n 's|.*// ||p' src/main.stet | grep -o '\[[^]]*\]' > promised
-test -s promised
-diff promised printed
+  stet build -o example
+  ./example > printed
+
+  # The lists in the example's comments are what it should print, one to a line.
+  sed -n 's|.*// ||p' src/main.stet | grep -o '\[[^]]*\]' > promised
+  test -s promised
+  diff promised printed
+done
