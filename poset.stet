@@ -294,8 +294,12 @@ pub fn Poset.add_alike_from<T, E, K: Key + Owned + Copy>(
   // However it ends, no item is lost, repeated or moved past another.
   claim identical(items + waiting, lengthened)
   claim if succeeds { waiting.is_empty() and @size() == items.size }
-  claim if fails {
+  claim if fails or (old waiting).is_empty() {
     identical(self, old self) and identical(items, old items) and identical(waiting, old waiting)
+  }
+
+  claim every a in 0..old @size() {
+    every b in 0..old @size() { @is_at_most(a, b) == (old self).is_at_most(a, b) }
   }
 
   claim before discovery.ask(_, later, earlier) {
@@ -314,6 +318,16 @@ pub fn Poset.add_alike_from<T, E, K: Key + Owned + Copy>(
   claim if was_right { succeeds and @is_sort_by_kind(items, compare, kind_of) }
 
   firsts = first_of_each_kind(items.map(item => kind_of(item)) + waiting.map(item => kind_of(item)))
+
+  // Two items have the same first just if they have the same kind.
+  prove firsts.size == lengthened.size and every a in 0..firsts.size {
+    every b in 0..firsts.size {
+      a == b or (firsts[a] == firsts[b]) == share_a_kind(lengthened, kind_of, a, b)
+    }
+  }
+
+  // So that's true of the items that were taken as alike, and `lengthen` keeps it true.
+  prove if was_right { @groups.keeps_to(firsts) }
   @lengthen(edit items, edit waiting, compare, firsts)
 }
 

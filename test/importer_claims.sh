@@ -66,10 +66,16 @@ fn by_fit(a: Frame, b: Frame) -> Comparison {
   if a == b { :incomparable } else { by_size(a, b) }
 }
 
-fn nest(frames: [Frame]) -> Poset {
+fn own_size(frame: Frame) -> Frame? { frame }
+
+fn nest(edit frames: List<Frame>, edit waiting: List<Frame>) -> Poset {
   claim succeeds and result.has_answers_of(frames, by_fit)
 
-  poset.sort_alike(frames, by_fit, frame => frame)
+  var sorted = poset.sort_alike(frames, by_fit, own_size)
+  prove sorted.is_sort_by_kind(frames, by_fit, own_size)
+  sorted.add_alike_from(edit frames, edit waiting, by_fit, own_size)
+  prove sorted.is_sort_by_kind(frames, by_fit, own_size)
+  sorted
 }
 
 fn work_list(sorted: Poset, first: Size) -> List<Size> {
@@ -88,9 +94,10 @@ fn main() {
   restock(edit sorted, edit frames, Frame { width: 4, height: 4 })
   var waiting: List<Frame> = [Frame { width: 4, height: 4 }]
   deliver(edit sorted, edit frames, edit waiting)
-  Console.print("{check(frames).order} {nest(frames).order}")
+  Console.print("{check(frames).order}")
   Console.print("{stack(frames).chains}")
   Console.print("{work_list(sorted, 0)}")
+  Console.print("{nest(edit frames, edit waiting).order}")
 }
 END
 
