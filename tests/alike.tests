@@ -3,7 +3,7 @@
 import poset { Comparison, Inconsistent, Poset }
 import random
 import ./samples { SmallSet, by_inclusion, every_order, many_sets, positions, sparse_order }
-import ./stock { expect_same_order }
+import ./stock { by_divisibility, expect_same_order }
 
 fn by_side(a: Int, b: Int) -> Comparison { Comparison.of(a < b, b < a) }
 
@@ -28,6 +28,86 @@ test "they stay apart as cubes come and go" {
   expect sides == [2, 2, 3, 2, 1]
   expect found.order == [4, 0, 1, 3, 2]
   expect found.cover().chains.size == 3
+}
+
+test "a cube that's added to a checked sort stands as the first of its kind does" {
+  var sides: List<Int> = [2, 2, 1], waiting: List<Int> = [2], comparisons = 0
+  var found = poset.sort_checked(sides, (a, b) => {
+    comparisons += 1
+    by_side(a, b)
+  })
+
+  expect comparisons == 3
+
+  found.add_alike_from(edit sides, edit waiting, (_, _) => panic("it's known"), side => side)
+  expect found.order == [2, 0, 1, 3]
+  expect found.just_above(2) == [0, 1, 3]
+  expect found.cover().chains.size == 3
+}
+
+test "a kind is still known once its first cube has gone" {
+  var sides: List<Int> = [2, 1, 2], waiting: List<Int> = [2]
+  var found = poset.sort_alike(sides, by_side, side => side)
+  found.remove(edit sides, [0])
+  found.add_alike_from(edit sides, edit waiting, (_, _) => panic("it's known"), side => side)
+  expect found.layers() == [[0], [1, 2]]
+  expect found.cover().chains.size == 2
+  expect found.order_with_urgent([2]) == [0, 2, 1]
+}
+
+data Unmeasured {}
+
+test "the comparison's own failure is passed on, and nothing more is asked" {
+  var comparisons = 0
+  expect poset.sort_alike(
+    [2, 2, 7, 4],
+    (a, b) => {
+      comparisons += 1
+      if a == 7 or b == 7 { fail Unmeasured {} }
+      by_side(a, b)
+    },
+    side => side,
+  ) fails Unmeasured {}
+
+  expect comparisons == 1
+}
+
+fn no_kind(_number: Int) -> Int? { none }
+
+test "with no kinds, it asks and answers just as the ordinary sort does" {
+  numbers: List<Int> = [12, 2, 9, 3, 4, 6]
+  var pairs = List<(Int, Int)>(), ordinary_pairs = List<(Int, Int)>()
+  found = poset.sort_alike(numbers, (a, b) => {
+    pairs.push((a, b))
+    by_divisibility(a, b)
+  }, no_kind)
+
+  ordinary = poset.sort(numbers, (a, b) => {
+    ordinary_pairs.push((a, b))
+    by_divisibility(a, b)
+  })
+
+  expect pairs.size == 13 and pairs == ordinary_pairs
+  expect found.order.map(at => numbers[at]) == [2, 3, 9, 4, 6, 12]
+  expect found.cover() == ordinary.cover()
+}
+
+test "a wrong kind is taken on trust" {
+  numbers: List<Int> = [2, 4, 3]
+  var comparisons = 0
+  found = poset.sort_alike(
+    numbers,
+    (a, b) => {
+      comparisons += 1
+      by_divisibility(a, b)
+    },
+    number => if number == 4 { none } else { some("prime") },
+  )
+
+  expect comparisons == 1
+  expect found.compare(2, 1) == :less
+  expect found.order.map(at => numbers[at]) == [2, 3, 4]
+  expect found.cover().chains.size == 2
 }
 
 test "an item can't be equal to one and alike to another, whichever is said first" {

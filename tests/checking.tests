@@ -1,7 +1,7 @@
 // The checked sort, which compares every pair.
 
-import poset { Comparison, Inconsistent }
-import ./samples { SmallSet, by_inclusion, positions }
+import poset { Comparison, Cover, Inconsistent }
+import ./samples { SmallSet, by_inclusion, contradictory, positions }
 import ./stock { Stock, by_divisibility, expect_same, the_six }
 
 type Job = docs | build | test | fetch
@@ -42,6 +42,37 @@ fn roughly(a: Int, b: Int) -> Comparison { Comparison.of(a <= b + 1, a >= b - 1)
 test "numbers that are called equal when they're within 1 are refused" {
   numbers: List<Int> = each([10, 11, 12, 9].list(), [10, 11, 12].list())
   expect poset.sort_checked(numbers, roughly) fails Inconsistent { .. }
+}
+
+test "it may name another answer than the ordinary sort does" {
+  expect poset.sort(positions(3), contradictory) fails Inconsistent {
+    first: 2,
+    second: 0,
+    answer: :less,
+  }
+
+  expect poset.sort_checked(positions(3), contradictory) fails Inconsistent {
+    first: 2,
+    second: 1,
+    answer: :incomparable,
+  }
+}
+
+test "four equal numbers take 6 comparisons, where the ordinary sort takes 3" {
+  var checked = 0, ordinary = 0
+  found = poset.sort_checked([6, 6, 6, 6], (a, b) => {
+    checked += 1
+    by_divisibility(a, b)
+  })
+
+  unchecked = poset.sort([6, 6, 6, 6], (a, b) => {
+    ordinary += 1
+    by_divisibility(a, b)
+  })
+
+  expect checked == 6 and ordinary == 3
+  expect found.cover() == Cover { chains: [[0, 1, 2, 3]], incomparable: [0] }
+  expect unchecked.cover() == found.cover()
 }
 
 test "six numbers take 15 comparisons, where the ordinary sort takes 13" {

@@ -2,7 +2,9 @@
 
 import poset { Comparison, Inconsistent }
 import random
-import ./samples { SmallSet, by_inclusion, every_order, many_sets, positions, sparse_order }
+import ./samples {
+  SmallSet, by_inclusion, contradictory, every_order, many_sets, positions, sparse_order,
+}
 
 data Question { first: Size, second: Size, answer: Comparison }
 
@@ -79,13 +81,6 @@ test "separate chains take at most two binary searches each, for each item" {
 test "equal items take one comparison each, and incomparable ones need every pair" {
   expect comparison_count(positions(100), (_, _) => :equal) == 99
   expect comparison_count(positions(100), (_, _) => :incomparable) == 4950
-}
-
-// Item 2 is beside item 1, so it can't be below item 0, which is below item 1.
-table contradictory(a: Size, b: Size) -> Comparison {
-  1 | 0 => :greater
-  2 | 1 => :incomparable
-  _ | _ => :less
 }
 
 test "an answer that contradicts earlier ones is reported" {

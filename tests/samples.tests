@@ -11,6 +11,13 @@ pub fn by_inclusion(a: Int, b: Int) -> Comparison { Comparison.of(a & b == a, a 
 
 pub fn is_less(a: Int, b: Int) -> Bool { a != b and a & b == a }
 
+// Item 2 is beside item 1, so it can't be below item 0, which is below item 1.
+pub table contradictory(a: Size, b: Size) -> Comparison {
+  1 | 0 => :greater
+  2 | 1 => :incomparable
+  _ | _ => :less
+}
+
 pub fn sorted(sets: [Int]) -> Poset { poset.sort(sets, by_inclusion) }
 
 pub fn positions(count: Size) -> List<Size> { List.filled_by(count, at => at) }
