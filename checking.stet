@@ -66,23 +66,23 @@ fn Groups.add_checked<T, E>(edit self, items: [T], compare: fn(T, T) -> Comparis
       a == first
         and b < second
         and says(items, compare, a, b, answer)
-        and answer == @settled(placement, equal_to, @group_of[b])
+        and answer == @known_answer(placement, equal_to, @group_of[b])
     }
 
     invariant if was_right {
       placement.is_true(truth, @relation) and if equal_to is some(own) { truth[own] == :equal }
     }
 
-    // A group can only be open at its first item, which is the one that `settle` asks about.
+    // A group can only be open at its first item, which is the one that `ask_about` asks about.
     if equal_to is none and placement.is_open(group) {
-      if @settle(group, edit placement, items, compare) == :equal { equal_to = group }
+      if @ask_about(group, edit placement, items, compare) == :equal { equal_to = group }
     } else {
       proof if was_right {
-        settled_truly(self, placement, equal_to, second, items, compare)
+        known_answer_is_true(self, placement, equal_to, second, items, compare)
       }
 
       answer = ask(items, first, second, compare)
-      if answer != @settled(placement, equal_to, group) {
+      if answer != @known_answer(placement, equal_to, group) {
         fail Inconsistent { first, second, answer }
       }
     }
@@ -101,7 +101,7 @@ fn Groups.add_checked<T, E>(edit self, items: [T], compare: fn(T, T) -> Comparis
 }
 
 // How the next item has to stand to a group that isn't open, or to any once it's equal to one.
-fn Groups.settled(self, placement: Placement, equal_to: Size?, group: Size) -> Comparison {
+fn Groups.known_answer(self, placement: Placement, equal_to: Size?, group: Size) -> Comparison {
   proved require group < @leaders.size, equal_to is not some(own) or own < @leaders.size
 
   if equal_to is some(own) { return @relation.compare(own, group) }

@@ -222,7 +222,7 @@ fn Groups.search<T, E>(
   if run.is_empty() { return none }
   middle = run.size / 2
   group = run[middle]
-  if placement.is_open(group) and @settle(group, edit placement, items, compare) == :equal {
+  if placement.is_open(group) and @ask_about(group, edit placement, items, compare) == :equal {
     return group
   }
 
@@ -231,7 +231,7 @@ fn Groups.search<T, E>(
 }
 
 // Compares the next item with an open group, and returns the answer.
-fn Groups.settle<T, E>(
+fn Groups.ask_about<T, E>(
   self,
   group: Size,
   edit placement: Placement,
@@ -370,7 +370,7 @@ internal fn Groups.keeping(self, kept: [Size]) -> Groups {
     any other in group_of { other == group }
   }
 
-  leaders = first_items(group_of, relation.size())
+  leaders = find_leaders(group_of, relation.size())
   var by_leader: List<Size> = List.filled_by(leaders.size, group => group)
   by_leader.sort_by_int(group => leaders[group])
   runs = form_runs(relation, by_leader)
@@ -384,15 +384,16 @@ internal fn Groups.keeping(self, kept: [Size]) -> Groups {
   Groups { relation, group_of, leaders, bonds, runs }
 }
 
-fn first_items(group_of: [Size], count: Size) -> List<Size> {
+// Returns the first item of each group.
+fn find_leaders(group_of: [Size], count: Size) -> List<Size> {
   proved require every group in group_of { group < count }
   claim result.size == count
   claim every item, group in group_of { result[group] <= item and group_of[result[group]] == group }
 
-  var firsts: List<Size> = List.filled(count, 0)
-  for item, group in reverse group_of { firsts[group] = item }
+  var leaders: List<Size> = List.filled(count, 0)
+  for item, group in reverse group_of { leaders[group] = item }
 
-  firsts
+  leaders
 }
 
 // Returns the runs that `join_run` would make of these groups, taken in this sequence. Filling one

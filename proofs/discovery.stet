@@ -126,7 +126,7 @@ proof fn new_group_follows<T, E>(
 }
 
 // A consistent comparison gives the answer that a checked sort expects.
-proof fn settled_truly<T, E>(
+proof fn known_answer_is_true<T, E>(
   groups: Groups,
   placement: Placement,
   equal_to: Size?,
@@ -146,7 +146,7 @@ proof fn settled_truly<T, E>(
   }
 
   claim compare(items[groups.group_of.size], items[earlier]) returns answer
-    and answer == groups.settled(placement, equal_to, groups.group_of[earlier])
+    and answer == groups.known_answer(placement, equal_to, groups.group_of[earlier])
 }
 
 pub proof fn knows_every_pair<T, E>(
