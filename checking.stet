@@ -5,7 +5,7 @@ part of discovery
 // Returns the same groups as `discover`, if one consistent order gives all the answers.
 internal fn discover_checked<T, E>(items: [T], compare: fn(T, T) -> Comparison fails E) -> Groups {
   claim if succeeds { result.group_of.size == items.size and result.has_answers() }
-  claim if succeeds { result.keeps_to([]) }
+  claim if succeeds { result.has_nothing_alike() }
   claim if is_consistent(items, compare) { succeeds and result.follows(items, compare) }
   claim before ask(_, later, earlier) {
     earlier < later and ask(first: later, second: earlier) never called
@@ -18,7 +18,7 @@ internal fn discover_checked<T, E>(items: [T], compare: fn(T, T) -> Comparison f
 
   var groups = Groups.new()
   for item in 0..items.size {
-    invariant groups.group_of.size == item and groups.keeps_to([])
+    invariant groups.group_of.size == item and groups.has_nothing_alike()
     invariant groups.has_answers() and has_asked_all_below(item) and ask never failed
 
     groups.add_checked(items, compare)
@@ -32,8 +32,11 @@ fn Groups.add_checked<T, E>(edit self, items: [T], compare: fn(T, T) -> Comparis
   spec was_right = is_consistent(items, compare) and (old self).follows(items, compare)
   spec truth = (old self).standings(items, compare)
 
-  proved require @group_of.size < items.size, @keeps_to([])
-  claim if succeeds { @group_of.size == old @group_of.size + 1 and @keeps_to([]) }
+  proved require @group_of.size < items.size, @has_nothing_alike()
+  claim if succeeds {
+    @group_of.size == old @group_of.size + 1 and @has_nothing_alike()
+  }
+
   claim if succeeds { @has_answers() and @extends(old self) }
   claim if was_right { succeeds and @follows(items, compare) }
   claim before ask(_, later, earlier) {

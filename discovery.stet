@@ -7,6 +7,7 @@ part checking, proofs/discovery
 
 import bitset { BitSet }
 import ./comparison { Comparison, are_alike, is_at_most, is_consistent, says, standing }
+import ./kinds { Kinds }
 import ./placement { Placement, can_stand }
 import ./possible { Order }
 import ./relation { Relation }
@@ -49,24 +50,21 @@ pub fn Groups.new() -> Groups { Groups {} }
 
 // Groups the items, and finds the order among the groups, given what's `known` of the first items.
 // It works on a copy of that, so a failure leaves nothing to undo.
-//
-// `firsts` has for each item the first one that's said to be alike to it, or is empty if nothing
-// is.
 internal fn discover<T, E>(
   known: Groups,
   items: [T],
   compare: fn(T, T) -> Comparison fails E,
-  firsts: [Size],
+  kinds: Kinds,
 ) -> Groups {
   spec was_right = is_consistent(items, compare)
     and known.follows(items, compare)
-    and are_truly_alike(items, compare, firsts)
+    and kinds.are_true(items, compare)
 
   proved require known.group_of.size <= items.size
   claim if succeeds { result.group_of.size == items.size }
   claim if was_right { succeeds and result.follows(items, compare) }
   claim if succeeds { result.has_answers() and result.extends(known) }
-  claim if succeeds and known.keeps_to(firsts) { result.keeps_to(firsts) }
+  claim if succeeds and known.keeps_to(kinds) { result.keeps_to(kinds) }
   claim if succeeds {
     every ask(_, a, b) returned answer { says(items, compare, a, b, answer) }
   }
@@ -89,9 +87,9 @@ internal fn discover<T, E>(
     // The items so far are fully worked out before the next one is looked at.
     invariant if was_right { groups.follows(items, compare) }
 
-    invariant if known.keeps_to(firsts) { groups.keeps_to(firsts) }
+    invariant if known.keeps_to(kinds) { groups.keeps_to(kinds) }
 
-    if firsts.get(item) is some(first) and first < item {
+    if kinds.first_before(item) is some(first) {
       spec before = groups
       proof if was_right { true_bond_fits(groups, first, :alike, items, compare) }
       groups.join(first, :alike)
@@ -499,24 +497,19 @@ pub spec fn Groups.has_same_alike(self, before: Groups) -> Bool {
   }
 }
 
-// The only items that have been taken as alike are those that have the same first.
-pub spec fn Groups.keeps_to(self, firsts: [Size]) -> Bool {
-  (every first in firsts { first < firsts.size and firsts[first] == first })
-    and every a in 0..@group_of.size {
-      every b in 0..@group_of.size {
-        if @is_alike(a, b) {
-          a < firsts.size and b < firsts.size and firsts[a] == firsts[b]
-        }
-      }
-    }
+pub spec fn Groups.has_nothing_alike(self) -> Bool {
+  every a in 0..@group_of.size {
+    every b in 0..@group_of.size { not @is_alike(a, b) }
+  }
 }
 
-pub spec fn are_truly_alike<T, E>(
-  items: [T],
-  compare: fn(T, T) -> Comparison fails E,
-  firsts: [Size],
-) -> Bool {
-  every item, first in firsts { first >= item or are_alike(items, compare, item, first) }
+// The only items that have been taken as alike are those that share a kind.
+pub spec fn Groups.keeps_to(self, kinds: Kinds) -> Bool {
+  every a in 0..@group_of.size {
+    every b in 0..@group_of.size {
+      if @is_alike(a, b) { kinds.are_shared(a, b) }
+    }
+  }
 }
 
 // The items that were there before stand to one another as they did.

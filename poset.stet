@@ -13,7 +13,7 @@ import ./buckets { are_buckets, is_partition, positions_by_label }
 import ./chains { SlotChains, fewest_chains }
 import ./comparison { are_alike, is_consistent, says }
 import ./discovery { Groups }
-import ./kinds { are_true_kinds, first_of_each_kind, share_a_kind }
+import ./kinds { Kinds, are_true_kinds, share_a_kind }
 import ./layers { layer_numbers }
 import ./neighbors { are_neighbors, groups_just_above, groups_just_below }
 import ./order { are_members, is_first_free, puts_lesser_first, stable_order }
@@ -100,7 +100,7 @@ pub fn sort<T, E>(items: [T], compare: fn(T, T) -> Comparison fails E) -> Poset
     }
   }
 
-  groups = discovery.discover(Groups.new(), items, compare, [])
+  groups = discovery.discover(Groups.new(), items, compare, Kinds.nothing_alike())
   proof if is_consistent(items, compare) { discovery.knows_every_pair(groups, items, compare) }
   Poset.of(groups)
 }
@@ -186,8 +186,8 @@ pub fn sort_alike<T, E, K: Key + Owned + Copy>(
   // If what's said is true, it succeeds, and knows what the comparison would say of any two items.
   claim if is_right { succeeds and result.is_sort_by_kind(items, compare, kind_of) }
 
-  firsts = first_of_each_kind(items.map(item => kind_of(item)))
-  groups = discovery.discover(Groups.new(), items, compare, firsts)
+  kinds = Kinds.of(items.map(item => kind_of(item)))
+  groups = discovery.discover(Groups.new(), items, compare, kinds)
   proof if is_right { discovery.knows_every_pair(groups, items, compare) }
   Poset.of(groups)
 }
@@ -272,7 +272,7 @@ pub fn Poset.add_from<T, E>(
 
   claim if (old self).has_nothing_alike() { @has_nothing_alike() }
 
-  @lengthen(edit items, edit waiting, compare, [])
+  @lengthen(edit items, edit waiting, compare, Kinds.nothing_alike())
 }
 
 // Adds the `waiting` items as `add_from` does, given that items of one kind are alike, as in
@@ -317,36 +317,36 @@ pub fn Poset.add_alike_from<T, E, K: Key + Owned + Copy>(
   // If what's said is true, it succeeds, and knows what the comparison would say of any two items.
   claim if was_right { succeeds and @is_sort_by_kind(items, compare, kind_of) }
 
-  firsts = first_of_each_kind(items.map(item => kind_of(item)) + waiting.map(item => kind_of(item)))
+  kinds = Kinds.of(items.map(item => kind_of(item)) + waiting.map(item => kind_of(item)))
 
-  // Two items have the same first just if they have the same kind.
-  prove firsts.size == lengthened.size and every a in 0..firsts.size {
-    every b in 0..firsts.size {
-      a == b or (firsts[a] == firsts[b]) == share_a_kind(lengthened, kind_of, a, b)
+  // Two items share one of these just if `kind_of` gives them the same kind.
+  prove every a in 0..lengthened.size {
+    every b in 0..lengthened.size {
+      a == b or kinds.are_shared(a, b) == share_a_kind(lengthened, kind_of, a, b)
     }
   }
 
   // So that's true of the items that were taken as alike, and `lengthen` keeps it true.
-  prove if was_right { @groups.keeps_to(firsts) }
-  @lengthen(edit items, edit waiting, compare, firsts)
+  prove if was_right { @groups.keeps_to(kinds) }
+  @lengthen(edit items, edit waiting, compare, kinds)
 }
 
-// Every addition is made here. `firsts` says what's alike in the lengthened list.
+// Every addition is made here. `kinds` says what's alike in the lengthened list.
 fn Poset.lengthen<T, E>(
   edit self,
   edit items: List<T>,
   edit waiting: List<T>,
   compare: fn(T, T) -> Comparison fails E,
-  firsts: [Size],
+  kinds: Kinds,
 ) fails E | Inconsistent {
   spec lengthened = old items + old waiting
-  spec was_right = (old self).can_lengthen(old items, lengthened, compare)
-    and discovery.are_truly_alike(lengthened, compare, firsts)
+  spec was_right =
+    (old self).can_lengthen(old items, lengthened, compare) and kinds.are_true(lengthened, compare)
 
   proved require items.size == @size()
   claim if succeeds { identical(items, lengthened) and waiting.is_empty() }
   claim if was_right { succeeds and @has_answers_of(items, compare) }
-  claim if (old @groups).keeps_to(firsts) { @groups.keeps_to(firsts) }
+  claim if (old @groups).keeps_to(kinds) { @groups.keeps_to(kinds) }
 
   if waiting.is_empty() { return }
 
@@ -355,7 +355,7 @@ fn Poset.lengthen<T, E>(
     discovery.follows_longer_list(@groups, old items, items, compare)
   }
 
-  groups = discovery.discover(@groups, items, compare, firsts) catch failure {
+  groups = discovery.discover(@groups, items, compare, kinds) catch failure {
     waiting = items.split_off(@size())
     fail failure
   }
@@ -702,11 +702,7 @@ pub spec fn Poset.can_lengthen<T, E>(
   }
 }
 
-pub spec fn Poset.has_nothing_alike(self) -> Bool {
-  every a in 0..@size() {
-    every b in 0..@size() { not @is_alike(a, b) }
-  }
-}
+pub spec fn Poset.has_nothing_alike(self) -> Bool { @groups.has_nothing_alike() }
 
 // The positions from 0 up to `count` that aren't `removed`, in ascending order.
 pub spec fn remaining(count: Int, removed: [Size]) -> [Int] {

@@ -137,7 +137,7 @@ proof fn known_answer_is_true<T, E>(
   spec truth = groups.standings(items, compare)
 
   require earlier < groups.group_of.size < items.size
-  require is_consistent(items, compare), groups.follows(items, compare), groups.keeps_to([])
+  require is_consistent(items, compare), groups.follows(items, compare), groups.has_nothing_alike()
   require placement.fits(groups.relation), placement.is_true(truth, groups.relation)
   require if equal_to is some(own) {
     own < groups.leaders.size and truth[own] == :equal
