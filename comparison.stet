@@ -21,6 +21,16 @@ claim every is_at_most: Bool {
 expect Comparison.of(1 <= 2, 1 >= 2) == :less and Comparison.of(2 <= 1, 2 >= 1) == :greater
 expect Comparison.of(true, true) == :equal and Comparison.of(false, false) == :incomparable
 
+// Comparing the items at these two positions gave an answer that the earlier answers rule out.
+pub data Inconsistent { first: Size, second: Size, answer: Comparison }
+
+Inconsistent is Shown {
+  fn text(self) -> Text {
+    "comparing item {@first} with item {@second} gave {@answer.name}, "
+      + "which contradicts earlier comparisons"
+  }
+}
+
 // The comparison answers for any two items, and its answers describe one order: swapping the items
 // swaps less with greater, and "at most" carries over from one item to the next. What it says of an
 // item and itself doesn't matter, since that's never asked.

@@ -6,22 +6,15 @@
 part checking, proofs/discovery
 
 import bitset { BitSet }
-import ./comparison { Comparison, are_alike, is_at_most, is_consistent, says, standing }
+import ./comparison {
+  Comparison, Inconsistent, are_alike, is_at_most, is_consistent, says, standing,
+}
 import ./kinds { Kinds }
 import ./placement { Placement, can_stand }
 import ./possible { Order }
 import ./relation { Relation }
 import ./renumbering { Renumbering }
-
-// Comparing the items at these two positions gave an answer that the earlier answers rule out.
-pub data Inconsistent { first: Size, second: Size, answer: Comparison }
-
-Inconsistent is Shown {
-  fn text(self) -> Text {
-    "comparing item {@first} with item {@second} gave {@answer.name}, "
-      + "which contradicts earlier comparisons"
-  }
-}
+import ./runs { form_runs, is_in_a_run, join_run }
 
 // Why a group's items are together, and so how any two of them stand. Either way they stand the
 // same to every other item. No item can be equal to one and alike to another, which would then be
@@ -327,24 +320,6 @@ fn Groups.add_group(edit self, placement: Placement) {
   @group_of.push(group)
 }
 
-// Puts a new group in the first run that still ascends with it, or else in a run of its own.
-fn join_run(edit runs: List<List<Size>>, group: Size, placement: Placement) {
-  claim is_in_a_run(runs, group)
-  claim every other: Size {
-    if is_in_a_run(old runs, other) { is_in_a_run(runs, other) }
-  }
-
-  for edit run in runs {
-    at = run.partition_point(other => placement.lesser.has(other))
-    if at == run.size or placement.greater.has(run[at]) {
-      run.insert(at, group)
-      return
-    }
-  }
-
-  runs.push([group])
-}
-
 // The groups of just the items at the `kept` positions, which close up. The leaders and the runs
 // are those that a fresh sort would have, so what's asked later doesn't depend on the items that
 // went.
@@ -392,44 +367,6 @@ fn find_leaders(group_of: [Size], count: Size) -> List<Size> {
   for item, group in reverse group_of { leaders[group] = item }
 
   leaders
-}
-
-// Returns the runs that `join_run` would make of these groups, taken in this sequence. Filling one
-// run at a time is much quicker, since a row of bits then says which groups still fit it.
-fn form_runs(relation: Relation, take waiting: List<Size>) -> List<List<Size>> {
-  proved require every group in waiting { group < relation.below.size }
-  claim every group in old waiting { is_in_a_run(result, group) }
-
-  var runs = List<List<Size>>()
-  while waiting.first() is some(first) {
-    invariant every group in waiting { group < relation.below.size }
-    invariant every group in old waiting { is_in_a_run(runs, group) or waiting.has(group) }
-    decreases waiting.size
-
-    var run: List<Size> = [first], passed_over = List<Size>()
-    var fitting = relation.comparable_with(first)
-    for done, group in waiting[1..] {
-      invariant every at in 0..done + 1 { run.has(waiting[at]) or passed_over.has(waiting[at]) }
-
-      if fitting.has(group) {
-        run.insert(run.partition_point(other => relation.is_less(other, group)), group)
-        fitting.retain_all(relation.comparable_with(group))
-      } else {
-        passed_over.push(group)
-      }
-    }
-
-    runs.push(run)
-    waiting = passed_over
-  }
-
-  runs
-}
-
-spec fn is_in_a_run(runs: [List<Size>], group: Int) -> Bool {
-  any run in runs {
-    any member in run { member == group }
-  }
 }
 
 // A group has a bond just if it has an item besides its leader.

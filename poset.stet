@@ -22,7 +22,7 @@ import ./slots { Slots }
 import ./urgency { bring_forward, is_no_later, place_in }
 
 pub type Comparison = comparison.Comparison
-pub type Inconsistent = discovery.Inconsistent
+pub type Inconsistent = comparison.Inconsistent
 
 // A partially ordered set: all that there is to know about how some items stand to one another.
 // None of its methods calls the comparison again.

@@ -3,8 +3,8 @@
 part proofs/proved
 
 import ./buckets { is_partition }
-import ./comparison { Comparison, are_alike, is_consistent }
-import ./discovery { Inconsistent }
+import ./comparison { Comparison, Inconsistent, are_alike, is_consistent }
+import ./discovery
 import ./kinds { are_true_kinds }
 import ./order { is_among, is_first_free, is_free }
 import ./poset { Cover, Poset }
