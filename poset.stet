@@ -12,7 +12,8 @@ import bitset { BitSet }
 import ./buckets { are_buckets, is_partition, positions_by_label }
 import ./chains { SlotChains, fewest_chains }
 import ./comparison { are_alike, is_consistent, says }
-import ./discovery { Groups }
+import ./discovery
+import ./groups { Groups, follows_longer_list, knows_every_pair }
 import ./kinds { Kinds, are_true_kinds, share_a_kind }
 import ./layers { layer_numbers }
 import ./neighbors { are_neighbors, groups_just_above, groups_just_below }
@@ -101,7 +102,7 @@ pub fn sort<T, E>(items: [T], compare: fn(T, T) -> Comparison fails E) -> Poset
   }
 
   groups = discovery.discover(Groups.new(), items, compare, Kinds.nothing_alike())
-  proof if is_consistent(items, compare) { discovery.knows_every_pair(groups, items, compare) }
+  proof if is_consistent(items, compare) { knows_every_pair(groups, items, compare) }
   Poset.of(groups)
 }
 
@@ -155,7 +156,7 @@ pub fn sort_checked<T, E>(items: [T], compare: fn(T, T) -> Comparison fails E) -
     }
   }
 
-  proof if is_consistent(items, compare) { discovery.knows_every_pair(groups, items, compare) }
+  proof if is_consistent(items, compare) { knows_every_pair(groups, items, compare) }
   Poset.of(groups)
 }
 
@@ -188,7 +189,7 @@ pub fn sort_alike<T, E, K: Key + Owned + Copy>(
 
   kinds = Kinds.of(items.map(item => kind_of(item)))
   groups = discovery.discover(Groups.new(), items, compare, kinds)
-  proof if is_right { discovery.knows_every_pair(groups, items, compare) }
+  proof if is_right { knows_every_pair(groups, items, compare) }
   Poset.of(groups)
 }
 
@@ -221,7 +222,9 @@ pub fn Poset.add<T, E>(
   }
 
   // No pair is compared that's settled by the result as it was and the answers since.
-  claim before discovery.ask(_, later, earlier) { (old @groups).leaves_open(later, earlier) }
+  claim before discovery.ask(_, later, earlier) {
+    discovery.leaves_open(old @groups, later, earlier)
+  }
 
   // Whatever the comparison is, the earlier items stand as they did, and every answer is kept.
   claim every a in 0..old @size() {
@@ -351,16 +354,14 @@ fn Poset.lengthen<T, E>(
   if waiting.is_empty() { return }
 
   items.append(replace(edit waiting, []))
-  proof if was_right {
-    discovery.follows_longer_list(@groups, old items, items, compare)
-  }
+  proof if was_right { follows_longer_list(@groups, old items, items, compare) }
 
   groups = discovery.discover(@groups, items, compare, kinds) catch failure {
     waiting = items.split_off(@size())
     fail failure
   }
 
-  proof if was_right { discovery.knows_every_pair(groups, items, compare) }
+  proof if was_right { knows_every_pair(groups, items, compare) }
   self = Poset.of(groups)
 }
 

@@ -6,7 +6,7 @@
 part proofs/urgency
 
 import bitset { BitSet }
-import ./discovery { Groups }
+import ./groups { Groups }
 import ./order { is_among, puts_lesser_first }
 import ./relation { has_full_size, lists_each_once }
 
