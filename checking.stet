@@ -96,16 +96,9 @@ fn add_checked<T, E>(edit groups: Groups, items: [T], compare: fn(T, T) -> Compa
   }
 
   if equal_to is some(own) {
-    leader = groups.leaders[own]
-    groups.join(leader, :equal)
-    proof if was_right {
-      joining_follows(old groups, groups, leader, :equal, items, compare)
-    }
+    groups.join(groups.leaders[own], :equal, items, compare)
   } else {
-    groups.add_group(placement)
-    proof if was_right {
-      new_group_follows(old groups, groups, placement, items, compare)
-    }
+    groups.add_group(placement, items, compare)
   }
 }
 

@@ -6,7 +6,7 @@
 part checking, proofs/discovery
 
 import ./comparison { Comparison, Inconsistent, is_consistent, says, standing }
-import ./groups { Groups, joining_follows, new_group_follows, next_item_can_stand, true_bond_fits }
+import ./groups { Groups, next_item_can_stand }
 import ./kinds { Kinds }
 import ./placement { Placement }
 import ./possible { Order }
@@ -54,12 +54,7 @@ internal fn discover<T, E>(
     invariant if known.keeps_to(kinds) { groups.keeps_to(kinds) }
 
     if kinds.first_before(item) is some(first) {
-      spec before = groups
-      proof if was_right { true_bond_fits(groups, first, :alike, items, compare) }
-      groups.join(first, :alike)
-      proof if was_right {
-        joining_follows(before, groups, first, :alike, items, compare)
-      }
+      groups.join(first, :alike, items, compare)
     } else {
       add_item(edit groups, items, compare)
     }
@@ -109,23 +104,14 @@ fn add_item<T, E>(edit groups: Groups, items: [T], compare: fn(T, T) -> Comparis
     }
 
     if search(groups, run, edit placement, items, compare) is some(group) {
-      leader = groups.leaders[group]
-      proof if was_right { true_bond_fits(groups, leader, :equal, items, compare) }
       proof equal_item_agrees(groups.relation, placement, group)
-      groups.join(leader, :equal)
-      proof if was_right {
-        joining_follows(old groups, groups, leader, :equal, items, compare)
-      }
-
+      groups.join(groups.leaders[group], :equal, items, compare)
       return
     }
   }
 
   prove every group in 0..groups.leaders.size { not placement.is_open(group) }
-  groups.add_group(placement)
-  proof if was_right {
-    new_group_follows(old groups, groups, placement, items, compare)
-  }
+  groups.add_group(placement, items, compare)
 }
 
 // Settles how the next item stands to each group of a run, unless it finds a group that the item is

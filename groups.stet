@@ -36,9 +36,19 @@ pub type Groups {
 
 pub fn Groups.new() -> Groups { Groups {} }
 
-// Puts the next item in the group of an earlier one, unless that group has the other bond.
-internal fn Groups.join(edit self, earlier: Size, bond: Bond) {
+// Puts the next item in the group of an earlier one, unless that group has the other bond. Only
+// the proof uses `items` and `compare`.
+internal fn Groups.join<T, E>(
+  edit self,
+  earlier: Size,
+  bond: Bond,
+  items: [T],
+  compare: fn(T, T) -> Comparison fails E,
+) {
+  spec is_true = (old self).is_true_bond(earlier, bond, items, compare)
+
   proved require earlier < @group_of.size
+  claim if is_true { succeeds and @follows(items, compare) }
   claim succeeds == (old self).may_join(earlier, bond)
   claim if succeeds { @is_joined(old self, earlier, bond) and @extends(old self) }
   claim if succeeds and bond == :equal {
@@ -47,6 +57,7 @@ internal fn Groups.join(edit self, earlier: Size, bond: Bond) {
     }
   }
 
+  proof if is_true { true_bond_fits(self, earlier, bond, items, compare) }
   group = @group_of[earlier]
   if @bonds[group] is some(held) and held != bond {
     fail Inconsistent { first: @group_of.size, second: earlier, answer: bond.standing }
@@ -54,11 +65,22 @@ internal fn Groups.join(edit self, earlier: Size, bond: Bond) {
 
   @bonds[group] = bond
   @group_of.push(group)
+  proof if is_true {
+    joining_follows(old self, self, earlier, bond, items, compare)
+  }
 }
 
-// Starts a group for the next item.
-internal fn Groups.add_group(edit self, placement: Placement) {
+// Starts a group for the next item. Only the proof uses `items` and `compare`.
+internal fn Groups.add_group<T, E>(
+  edit self,
+  placement: Placement,
+  items: [T],
+  compare: fn(T, T) -> Comparison fails E,
+) {
+  spec is_true = (old self).is_true_place(placement, items, compare)
+
   proved require placement.fits(@relation)
+  claim if is_true { @follows(items, compare) }
   claim @leaders == old @leaders + [old @group_of.size]
   claim @group_of == old @group_of + [old @leaders.size]
   claim @bonds == old @bonds + [none]
@@ -75,6 +97,7 @@ internal fn Groups.add_group(edit self, placement: Placement) {
   @leaders.push(@group_of.size)
   @bonds.push(none)
   @group_of.push(group)
+  proof if is_true { new_group_follows(old self, self, placement, items, compare) }
 }
 
 // A group has a bond just if it has an item besides its leader.

@@ -61,7 +61,7 @@ pub spec fn Groups.is_true_bond<T, E>(
     }
 }
 
-pub proof fn true_bond_fits<T, E>(
+proof fn true_bond_fits<T, E>(
   groups: Groups,
   earlier: Size,
   bond: Bond,
@@ -72,7 +72,7 @@ pub proof fn true_bond_fits<T, E>(
   claim groups.may_join(earlier, bond)
 }
 
-pub proof fn joining_follows<T, E>(
+proof fn joining_follows<T, E>(
   before: Groups,
   after: Groups,
   earlier: Size,
@@ -85,16 +85,26 @@ pub proof fn joining_follows<T, E>(
   claim after.follows(items, compare)
 }
 
-pub proof fn new_group_follows<T, E>(
+// The groups are right so far, and the placement has how the next item really stands to each.
+pub spec fn Groups.is_true_place<T, E>(
+  self,
+  placement: Placement,
+  items: [T],
+  compare: fn(T, T) -> Comparison fails E,
+) -> Bool {
+  @follows(items, compare)
+    and placement.is_true(@standings(items, compare), @relation)
+    and every group in 0..@leaders.size { not placement.is_open(group) }
+}
+
+proof fn new_group_follows<T, E>(
   before: Groups,
   after: Groups,
   placement: Placement,
   items: [T],
   compare: fn(T, T) -> Comparison fails E,
 ) {
-  require before.follows(items, compare), placement.fits(before.relation)
-  require placement.is_true(before.standings(items, compare), before.relation)
-  require every group in 0..before.leaders.size { not placement.is_open(group) }
+  require before.is_true_place(placement, items, compare), placement.fits(before.relation)
   require after.leaders == before.leaders + [before.group_of.size]
   require after.group_of == before.group_of + [before.leaders.size]
   require after.bonds == before.bonds + [none]
