@@ -109,10 +109,3 @@ fn known_answer(groups: Groups, placement: Placement, equal_to: Size?, group: Si
   if equal_to is some(own) { return groups.relation.compare(own, group) }
   Comparison.of(placement.greater.has(group), placement.lesser.has(group))
 }
-
-// Every two of the items before `end` have been compared, the later one first.
-pub spec fn has_asked_all_below(end: Size) -> Bool {
-  every later in 0..end {
-    every earlier in 0..later { ask(first: later, second: earlier) called }
-  }
-}

@@ -10,6 +10,7 @@ import ./groups { Groups, next_item_can_stand }
 import ./kinds { Kinds }
 import ./placement { Placement }
 import ./possible { Order }
+import ./questions { agrees_with, ask, has_answers, has_asked_all_below, is_possible, leaves_open }
 import ./relation { Relation }
 
 // Groups the items, and finds the order among the groups, given what's `known` of the first items.
@@ -226,61 +227,4 @@ fn ask_about<T, E>(
   }
 
   answer
-}
-
-// Every comparison has to go through here, since the claims about what's asked only see these
-// calls. A rule in proved.stet holds the package to that.
-fn ask<T, E>(
-  items: [T],
-  first: Size,
-  second: Size,
-  compare: fn(T, T) -> Comparison fails E,
-) -> Comparison {
-  claim if compare(items[first], items[second]) returns answer { succeeds and result == answer }
-  claim if succeeds { says(items, compare, first, second, result) }
-
-  compare(items[first], items[second])
-}
-
-// The item leads a group that's still open.
-spec fn may_ask(groups: Groups, item: Size, placement: Placement) -> Bool {
-  item < groups.group_of.size
-    and groups.leaders[groups.group_of[item]] == item
-    and placement.is_open(groups.group_of[item])
-}
-
-// The groups agree with every answer so far.
-pub spec fn has_answers(groups: Groups) -> Bool {
-  every ask(_, a, b) returned answer {
-    b < a < groups.group_of.size and groups.compare(a, b) == answer
-  }
-}
-
-// The answers so far don't settle this pair, since it could still be comparable or incomparable.
-pub spec fn is_unsettled(a: Size, b: Size) -> Bool {
-  (any order: Order { is_possible(order) and order.compare(a, b) == :incomparable })
-    and any order: Order { is_possible(order) and order.compare(a, b) != :incomparable }
-}
-
-// The same, given also how these groups' items stand. A call's claims only see its own questions,
-// so this is how they speak of the earlier ones.
-pub spec fn leaves_open(groups: Groups, a: Size, b: Size) -> Bool {
-  (any order: Order {
-    is_possible(order) and agrees_with(groups, order) and order.compare(a, b) == :incomparable
-  })
-    and any order: Order {
-      is_possible(order) and agrees_with(groups, order) and order.compare(a, b) != :incomparable
-    }
-}
-
-// The order has the items so far standing as the groups do.
-spec fn agrees_with(groups: Groups, order: Order) -> Bool {
-  every a in 0..groups.group_of.size {
-    every b in 0..groups.group_of.size { order.is_at_most(a, b) == groups.is_at_most(a, b) }
-  }
-}
-
-// A consistent comparison could have this order, and would have given every answer so far.
-spec fn is_possible(order: Order) -> Bool {
-  order.is_consistent() and every ask(_, a, b) returned answer { order.compare(a, b) == answer }
 }

@@ -18,6 +18,7 @@ import ./kinds { Kinds, are_true_kinds, share_a_kind }
 import ./layers { layer_numbers }
 import ./neighbors { are_neighbors, groups_just_above, groups_just_below }
 import ./order { are_members, is_first_free, puts_lesser_first, stable_order }
+import ./questions { ask, has_asked_all_below, is_unsettled, leaves_open }
 import ./relation { lists_each_once }
 import ./slots { Slots }
 import ./urgency { bring_forward, is_no_later, place_in }
@@ -60,27 +61,25 @@ pub fn sort<T, E>(items: [T], compare: fn(T, T) -> Comparison fails E) -> Poset
   claim if succeeds { result.size() == items.size and result.has_nothing_alike() }
 
   // An item is only ever compared with an earlier one, and no pair is compared twice.
-  claim before discovery.ask(_, later, earlier) {
-    earlier < later and discovery.ask(first: later, second: earlier) never called
+  claim before ask(_, later, earlier) {
+    earlier < later and ask(first: later, second: earlier) never called
   }
 
   // No pair is compared that the earlier answers settle.
-  claim before discovery.ask(_, later, earlier) { discovery.is_unsettled(later, earlier) }
+  claim before ask(_, later, earlier) { is_unsettled(later, earlier) }
 
   // Whatever the comparison is, a result agrees with every answer that it gave.
   claim if succeeds {
-    every discovery.ask(_, a, b) returned answer {
-      b < a < items.size and result.compare(a, b) == answer
-    }
+    every ask(_, a, b) returned answer { b < a < items.size and result.compare(a, b) == answer }
   }
 
   // Every answer is the comparison's own, so none is for a swapped pair or stands in for a failure.
   claim if succeeds {
-    every discovery.ask(_, a, b) returned answer { says(items, compare, a, b, answer) }
+    every ask(_, a, b) returned answer { says(items, compare, a, b, answer) }
   }
 
   // Once the comparison has failed, there's no result.
-  claim if succeeds { discovery.ask never failed }
+  claim if succeeds { ask never failed }
 
   // With a consistent comparison it succeeds, and knows what that would say of any two items.
   claim if is_consistent(items, compare) {
@@ -116,18 +115,16 @@ pub fn sort_checked<T, E>(items: [T], compare: fn(T, T) -> Comparison fails E) -
   claim if succeeds { result.size() == items.size }
 
   // Every pair is compared exactly once, the later item first, and the comparison never failed.
-  claim before discovery.ask(_, later, earlier) {
-    earlier < later and discovery.ask(first: later, second: earlier) never called
+  claim before ask(_, later, earlier) {
+    earlier < later and ask(first: later, second: earlier) never called
   }
 
-  claim if succeeds {
-    discovery.has_asked_all_below(items.size) and discovery.ask never failed
-  }
+  claim if succeeds { has_asked_all_below(items.size) and ask never failed }
 
   // Whatever the comparison is, a result agrees with every answer, and each is the comparison's
   // own.
   claim if succeeds {
-    every discovery.ask(_, a, b) returned answer {
+    every ask(_, a, b) returned answer {
       b < a < items.size and result.compare(a, b) == answer and says(items, compare, a, b, answer)
     }
   }
@@ -174,12 +171,12 @@ pub fn sort_alike<T, E, K: Key + Owned + Copy>(
   spec is_right = is_consistent(items, compare) and are_true_kinds(items, compare, kind_of)
 
   claim if succeeds { result.size() == items.size }
-  claim before discovery.ask(_, later, earlier) {
-    earlier < later and discovery.ask(first: later, second: earlier) never called
+  claim before ask(_, later, earlier) {
+    earlier < later and ask(first: later, second: earlier) never called
   }
 
   claim if succeeds {
-    discovery.ask never failed and every discovery.ask(_, a, b) returned answer {
+    ask never failed and every ask(_, a, b) returned answer {
       b < a < items.size and result.compare(a, b) == answer and says(items, compare, a, b, answer)
     }
   }
@@ -215,16 +212,12 @@ pub fn Poset.add<T, E>(
   }
 
   // Only a new item is compared, always with an earlier one, and no pair is compared twice.
-  claim before discovery.ask(_, later, earlier) {
-    earlier < later
-      and later >= old @size()
-      and discovery.ask(first: later, second: earlier) never called
+  claim before ask(_, later, earlier) {
+    earlier < later and later >= old @size() and ask(first: later, second: earlier) never called
   }
 
   // No pair is compared that's settled by the result as it was and the answers since.
-  claim before discovery.ask(_, later, earlier) {
-    discovery.leaves_open(old @groups, later, earlier)
-  }
+  claim before ask(_, later, earlier) { leaves_open(old @groups, later, earlier) }
 
   // Whatever the comparison is, the earlier items stand as they did, and every answer is kept.
   claim every a in 0..old @size() {
@@ -232,15 +225,15 @@ pub fn Poset.add<T, E>(
   }
 
   claim if succeeds {
-    every discovery.ask(_, a, b) returned answer { b < a < @size() and @compare(a, b) == answer }
+    every ask(_, a, b) returned answer { b < a < @size() and @compare(a, b) == answer }
   }
 
   // Every answer is the comparison's own, and once that has failed, so does the addition.
   claim if succeeds {
-    every discovery.ask(_, a, b) returned answer { says(items, compare, a, b, answer) }
+    every ask(_, a, b) returned answer { says(items, compare, a, b, answer) }
   }
 
-  claim if succeeds { discovery.ask never failed }
+  claim if succeeds { ask never failed }
 
   // With a consistent comparison it succeeds, and knows what that would say of any two items.
   claim if was_right { succeeds and @is_sort_of(items, compare) }
@@ -305,14 +298,12 @@ pub fn Poset.add_alike_from<T, E, K: Key + Owned + Copy>(
     every b in 0..old @size() { @is_at_most(a, b) == (old self).is_at_most(a, b) }
   }
 
-  claim before discovery.ask(_, later, earlier) {
-    earlier < later
-      and later >= old @size()
-      and discovery.ask(first: later, second: earlier) never called
+  claim before ask(_, later, earlier) {
+    earlier < later and later >= old @size() and ask(first: later, second: earlier) never called
   }
 
   claim if succeeds {
-    discovery.ask never failed and every discovery.ask(_, a, b) returned answer {
+    ask never failed and every ask(_, a, b) returned answer {
       b < a < @size() and @compare(a, b) == answer and says(items, compare, a, b, answer)
     }
   }

@@ -4,10 +4,10 @@ part proofs/proved
 
 import ./buckets { is_partition }
 import ./comparison { Comparison, Inconsistent, are_alike, is_consistent }
-import ./discovery
 import ./kinds { are_true_kinds }
 import ./order { is_among, is_first_free, is_free }
 import ./poset { Cover, Poset }
+import ./questions
 
 pub data NoAnswer {}
 
@@ -100,7 +100,7 @@ pub fn bring_forward_in_range(found: Poset, urgent: [Size]) -> List<Size> {
 
 // The claims about what's compared only see the calls of `ask`. This shows that there's no way
 // round that function, and that each call of it compares only once.
-claim before watched(_, _, _) inside discovery.ask { watched never called }
+claim before watched(_, _, _) inside questions.ask { watched never called }
 
 // It's an export because a rule that says `inside` is only proved of an export or a main.
 export fn sort_watched(

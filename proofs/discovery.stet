@@ -42,6 +42,13 @@ proof fn known_answer_is_true<T, E>(
     and answer == known_answer(groups, placement, equal_to, groups.group_of[earlier])
 }
 
+// The item leads a group that's still open.
+spec fn may_ask(groups: Groups, item: Size, placement: Placement) -> Bool {
+  item < groups.group_of.size
+    and groups.leaders[groups.group_of[item]] == item
+    and placement.is_open(groups.group_of[item])
+}
+
 // The placement has this answer about how the next item stands to an earlier one.
 spec fn holds(groups: Groups, placement: Placement, earlier: Size, answer: Comparison) -> Bool {
   earlier < groups.group_of.size and placement.knows(groups.group_of[earlier], answer)
