@@ -6,7 +6,7 @@
 
 pub module
 
-part proofs/poset
+part covering, positions, terms, proofs/poset
 
 import bitset { BitSet }
 import ./buckets { are_buckets, is_partition, positions_by_label }
@@ -27,7 +27,7 @@ pub type Comparison = comparison.Comparison
 pub type Inconsistent = comparison.Inconsistent
 
 // A partially ordered set: all that there is to know about how some items stand to one another.
-// None of its methods calls the comparison again.
+// It doesn't keep the comparison. Only the three methods that add items are given it again.
 pub type Poset {
   // Every item, with none before one that's less than it. Each place goes to the earliest item of
   // the input that can have it, so input that's already in order stays as it is.
@@ -325,37 +325,6 @@ pub fn Poset.add_alike_from<T, E, K: Key + Owned + Copy>(
   @lengthen(edit items, edit waiting, compare, kinds)
 }
 
-// Every addition is made here. `kinds` says what's alike in the lengthened list.
-fn Poset.lengthen<T, E>(
-  edit self,
-  edit items: List<T>,
-  edit waiting: List<T>,
-  compare: fn(T, T) -> Comparison fails E,
-  kinds: Kinds,
-) fails E | Inconsistent {
-  spec lengthened = old items + old waiting
-  spec was_right =
-    (old self).can_lengthen(old items, lengthened, compare) and kinds.are_true(lengthened, compare)
-
-  proved require items.size == @size()
-  claim if succeeds { identical(items, lengthened) and waiting.is_empty() }
-  claim if was_right { succeeds and @has_answers_of(items, compare) }
-  claim if (old @groups).keeps_to(kinds) { @groups.keeps_to(kinds) }
-
-  if waiting.is_empty() { return }
-
-  items.append(replace(edit waiting, []))
-  proof if was_right { follows_longer_list(@groups, old items, items, compare) }
-
-  groups = discovery.discover(@groups, items, compare, kinds) catch failure {
-    waiting = items.split_off(@size())
-    fail failure
-  }
-
-  proof if was_right { knows_every_pair(groups, items, compare) }
-  self = Poset.of(groups)
-}
-
 // Removes the items at these positions from `items` and from the result, without comparing
 // anything. The rest close up. `items` has to be the list that the result is for. The positions are
 // all as they are before the call, and may be in any order or repeated. It panics if one of them
@@ -386,52 +355,6 @@ pub fn Poset.remove<T>(edit self, edit items: List<T>, positions: [Size]) {
 
   self = Poset.of(@groups.keeping(kept))
   close_up(edit items, kept)
-}
-
-fn positions_left(count: Size, positions: [Size]) -> List<Size> {
-  claim result.map(position => Int(position)) == remaining(count, positions)
-  claim are_ascending_below(result, count)
-  claim if positions.is_empty() {
-    result.size == count and every at, position in result { position == at }
-  }
-
-  removed = BitSet.of(positions)
-  var kept = List<Size>()
-  for position in 0..count {
-    invariant kept.map(other => Int(other)) == remaining(position, positions)
-
-    if not removed.has(position) { kept.push(position) }
-  }
-
-  kept
-}
-
-// Leaves just the items at the `kept` positions, without copying any.
-fn close_up<T>(edit items: List<T>, kept: [Size]) {
-  proved require are_ascending_below(kept, items.size)
-  claim items.size == kept.size
-  claim every position, from in kept { identical(items[position], (old items)[from]) }
-
-  for position, from in kept {
-    invariant every at in position..kept.size { identical(items[kept[at]], (old items)[kept[at]]) }
-
-    items.swap(position, from)
-  }
-
-  items.truncate(kept.size)
-}
-
-spec fn are_ascending_below(positions: [Size], end: Int) -> Bool {
-  every j, position in positions {
-    j <= position < end and every i in 0..j { positions[i] < position }
-  }
-}
-
-fn Poset.of(take groups: Groups) -> Poset {
-  claim identical(result.groups, old groups)
-
-  members = positions_by_label(groups.group_of, groups.relation.size())
-  Poset { order: stable_order(groups.relation, groups.group_of, members), groups, members }
 }
 
 // The number of items.
@@ -590,36 +513,42 @@ pub fn Poset.cover(self) -> Cover {
   Cover { chains, incomparable }
 }
 
-// Equal items share a slot, and alike items have one each, in the input's order.
-fn Poset.slots(self) -> Slots {
-  claim never panics
-  claim @has_slots(result)
+// Every addition is made here. `kinds` says what's alike in the lengthened list.
+fn Poset.lengthen<T, E>(
+  edit self,
+  edit items: List<T>,
+  edit waiting: List<T>,
+  compare: fn(T, T) -> Comparison fails E,
+  kinds: Kinds,
+) fails E | Inconsistent {
+  spec lengthened = old items + old waiting
+  spec was_right =
+    (old self).can_lengthen(old items, lengthened, compare) and kinds.are_true(lengthened, compare)
 
-  counts: List<Size> = List.filled_by(@members.size, group => {
-    if @groups.bonds[group] == :alike { @members[group].size } else { 1 }
-  })
+  proved require items.size == @size()
+  claim if succeeds { identical(items, lengthened) and waiting.is_empty() }
+  claim if was_right { succeeds and @has_answers_of(items, compare) }
+  claim if (old @groups).keeps_to(kinds) { @groups.keeps_to(kinds) }
 
-  Slots.new(@groups.relation, counts)
+  if waiting.is_empty() { return }
+
+  items.append(replace(edit waiting, []))
+  proof if was_right { follows_longer_list(@groups, old items, items, compare) }
+
+  groups = discovery.discover(@groups, items, compare, kinds) catch failure {
+    waiting = items.split_off(@size())
+    fail failure
+  }
+
+  proof if was_right { knows_every_pair(groups, items, compare) }
+  self = Poset.of(groups)
 }
 
-fn Poset.slot_of(self, slots: Slots, item: Size) -> Size {
-  proved require @has_slots(slots), item < @size()
-  claim never panics
-  claim @is_in_slot(slots, item, result)
+fn Poset.of(take groups: Groups) -> Poset {
+  claim identical(result.groups, old groups)
 
-  group = @groups.group_of[item]
-  if @groups.bonds[group] != :alike { return slots.starts[group] }
-  slots.starts[group] + @members[group].partition_point(other => other < item)
-}
-
-fn Poset.first_in(self, slots: Slots, slot: Size) -> Size {
-  proved require @has_slots(slots), slot < slots.group_of.size
-  claim never panics
-  claim @is_in_slot(slots, result, slot)
-  claim every earlier in 0..result { not @is_equal(earlier, result) }
-
-  group = slots.group_of[slot]
-  @members[group][slot - slots.starts[group]]
+  members = positions_by_label(groups.group_of, groups.relation.size())
+  Poset { order: stable_order(groups.relation, groups.group_of, members), groups, members }
 }
 
 fn Poset.items_in(self, chosen: BitSet) -> List<Size> {
@@ -639,146 +568,4 @@ fn Poset.items_in(self, chosen: BitSet) -> List<Size> {
 
   items.sort_by_int(item => item)
   items
-}
-
-// The claims above are written in these terms.
-
-// The result is for as many items as these, and has the comparison's answer for every two of them.
-pub spec fn Poset.has_answers_of<T, E>(
-  self,
-  items: [T],
-  compare: fn(T, T) -> Comparison fails E,
-) -> Bool {
-  @size() == items.size and every a in 0..items.size {
-    every b in 0..items.size {
-      a == b or (compare(items[a], items[b]) returns answer and @compare(a, b) == answer)
-    }
-  }
-}
-
-// The same, and no items have been taken as alike.
-pub spec fn Poset.is_sort_of<T, E>(
-  self,
-  items: [T],
-  compare: fn(T, T) -> Comparison fails E,
-) -> Bool {
-  @has_answers_of(items, compare) and @has_nothing_alike()
-}
-
-// The same, except that items of one kind may have been taken as alike.
-pub spec fn Poset.is_sort_by_kind<T, E, K: Key + Owned + Copy>(
-  self,
-  items: [T],
-  compare: fn(T, T) -> Comparison fails E,
-  kind_of: fn(T) -> K?,
-) -> Bool {
-  @has_answers_of(items, compare) and every a in 0..@size() {
-    every b in 0..@size() {
-      if @is_alike(a, b) { share_a_kind(items, kind_of, a, b) }
-    }
-  }
-}
-
-// The result has the comparison's answers for `items`. In the `longer` list that's still
-// consistent, and no new item tells apart two that have been taken as alike.
-pub spec fn Poset.can_lengthen<T, E>(
-  self,
-  items: [T],
-  longer: [T],
-  compare: fn(T, T) -> Comparison fails E,
-) -> Bool {
-  @has_answers_of(items, compare) and is_consistent(longer, compare) and every a in 0..@size() {
-    every b in 0..@size() {
-      if @is_alike(a, b) { are_alike(longer, compare, a, b) }
-    }
-  }
-}
-
-pub spec fn Poset.has_nothing_alike(self) -> Bool { @groups.has_nothing_alike() }
-
-// The positions from 0 up to `count` that aren't `removed`, in ascending order.
-pub spec fn remaining(count: Int, removed: [Size]) -> [Int] {
-  range_list(0, count).filter(position => not order.is_among(removed, position))
-}
-
-// The same as `compare(a, b) == :less`.
-pub spec fn Poset.is_less(self, a: Int, b: Int) -> Bool {
-  0 <= a < @size()
-    and 0 <= b < @size()
-    and @groups.relation.below[@groups.group_of[b]].has(@groups.group_of[a])
-}
-
-// The same as `compare(a, b) is :less | :equal`.
-pub spec fn Poset.is_at_most(self, a: Int, b: Int) -> Bool { @is_equal(a, b) or @is_less(a, b) }
-
-// The same as `compare(a, b) == :equal`.
-pub spec fn Poset.is_equal(self, a: Int, b: Int) -> Bool {
-  0 <= a < @size()
-    and 0 <= b < @size()
-    and @groups.group_of[a] == @groups.group_of[b]
-    and not @is_alike(a, b)
-}
-
-// These are two different items that the result has taken as alike.
-pub spec fn Poset.is_alike(self, a: Int, b: Int) -> Bool { @groups.is_alike(a, b) }
-
-// The list has every item once, and none before one that's less than it.
-pub spec fn Poset.is_valid_order(self, items: [Size]) -> Bool {
-  items.size == @size() and lists_each_once(items, @size()) and every later in 0..items.size {
-    every earlier in 0..later { not @is_less(items[later], items[earlier]) }
-  }
-}
-
-// The item is named as urgent, or is less than one that is.
-pub spec fn Poset.is_brought_forward(self, urgent: [Size], item: Int) -> Bool {
-  urgency.is_called_for(@groups, urgent, item)
-}
-
-// Equal items are in the input's order.
-pub spec fn Poset.keeps_ties(self, items: [Size]) -> Bool {
-  every j in 0..items.size {
-    every i in 0..j {
-      if @is_equal(items[i], items[j]) { items[i] < items[j] }
-    }
-  }
-}
-
-// Equal items are never in different lists.
-pub spec fn Poset.joins_ties(self, lists: [List<Size>]) -> Bool {
-  every i, one in lists {
-    every j, other in lists {
-      every a in one {
-        every b in other {
-          if @is_equal(a, b) { i == j }
-        }
-      }
-    }
-  }
-}
-
-// The lists hold every item exactly once, and each of them ascends.
-pub spec fn Poset.are_chains(self, lists: [List<Size>]) -> Bool {
-  is_partition(lists, @size()) and every list in lists {
-    every j in 0..list.size {
-      every i in 0..j { @is_at_most(list[i], list[j]) }
-    }
-  }
-}
-
-pub spec fn Poset.are_incomparable(self, items: [Size]) -> Bool {
-  (every item in items { item < @size() }) and every i, a in items {
-    every j, b in items { i == j or not @is_at_most(a, b) }
-  }
-}
-
-pub spec fn Poset.is_next(self, low: Int, high: Int) -> Bool {
-  opaque
-
-  @is_less(low, high)
-    and every between in 0..@size() { not (@is_less(low, between) and @is_less(between, high)) }
-}
-
-pub spec fn Poset.is_in_input_order(self, items: [Size]) -> Bool {
-  (every item in items { item < @size() })
-    and every at in 1..items.size { items[at - 1] < items[at] }
 }
