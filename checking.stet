@@ -7,10 +7,7 @@ internal fn discover_checked<T, E>(items: [T], compare: fn(T, T) -> Comparison f
   claim if succeeds { result.group_of.size == items.size and has_answers(result) }
   claim if succeeds { result.has_nothing_alike() }
   claim if is_consistent(items, compare) { succeeds and result.follows(items, compare) }
-  claim before ask(_, later, earlier) {
-    earlier < later and ask(first: later, second: earlier) never called
-  }
-
+  claim before ask(_, later, earlier) { is_new_pair(0, later, earlier) }
   claim if succeeds { has_asked_all_below(items.size) and ask never failed }
   claim if succeeds {
     every ask(_, a, b) returned answer { says(items, compare, a, b, answer) }

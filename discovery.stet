@@ -10,7 +10,9 @@ import ./groups { Groups, next_item_can_stand }
 import ./kinds { Kinds }
 import ./placement { Placement }
 import ./possible { Order }
-import ./questions { agrees_with, ask, has_answers, has_asked_all_below, is_possible, leaves_open }
+import ./questions {
+  agrees_with, ask, has_answers, has_asked_all_below, is_new_pair, is_possible, leaves_open,
+}
 import ./relation { Relation }
 
 // Groups the items, and finds the order among the groups, given what's `known` of the first items.
@@ -34,13 +36,7 @@ internal fn discover<T, E>(
     every ask(_, a, b) returned answer { says(items, compare, a, b, answer) }
   }
 
-  // Only a new item is compared, always with an earlier one, and no pair is compared twice.
-  claim before ask(_, later, earlier) {
-    earlier < later
-      and later >= known.group_of.size
-      and ask(first: later, second: earlier) never called
-  }
-
+  claim before ask(_, later, earlier) { is_new_pair(known.group_of.size, later, earlier) }
   claim before ask(_, later, earlier) { leaves_open(known, later, earlier) }
   claim if succeeds { ask never failed }
 

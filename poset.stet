@@ -3,6 +3,14 @@
 //
 // Results name each item by its position in the list that was sorted, so items are never copied.
 // As items come and go, `Poset.add` and `Poset.remove` change that list and its result together.
+//
+// Every sort and addition makes the same four claims about what it asks, whatever the comparison
+// is:
+// - No pair is compared twice (`is_new_pair`).
+// - None is compared that's settled (`leaves_open`). `sort_checked` alone asks every pair instead.
+// - A result agrees with every answer, and there's none after a failure (`keeps_answers`).
+// - Every answer is the comparison's own, so none is for a swapped pair or stands in for a failure
+//   (`says`).
 
 pub module
 
@@ -18,7 +26,7 @@ import ./kinds { Kinds, are_true_kinds, share_a_kind }
 import ./layers { layer_numbers }
 import ./neighbors { are_neighbors, groups_just_above, groups_just_below }
 import ./order { are_members, is_first_free, puts_lesser_first, stable_order }
-import ./questions { ask, has_asked_all_below, is_unsettled, leaves_open }
+import ./questions { ask, has_asked_all_below, is_new_pair, leaves_open }
 import ./relation { lists_each_once }
 import ./slots { Slots }
 import ./urgency { bring_forward, is_no_later, place_in }
@@ -60,26 +68,12 @@ pub fn sort<T, E>(items: [T], compare: fn(T, T) -> Comparison fails E) -> Poset
     fails E | Inconsistent {
   claim if succeeds { result.size() == items.size and result.has_nothing_alike() }
 
-  // An item is only ever compared with an earlier one, and no pair is compared twice.
-  claim before ask(_, later, earlier) {
-    earlier < later and ask(first: later, second: earlier) never called
-  }
-
-  // No pair is compared that the earlier answers settle.
-  claim before ask(_, later, earlier) { is_unsettled(later, earlier) }
-
-  // Whatever the comparison is, a result agrees with every answer that it gave.
-  claim if succeeds {
-    every ask(_, a, b) returned answer { b < a < items.size and result.compare(a, b) == answer }
-  }
-
-  // Every answer is the comparison's own, so none is for a swapped pair or stands in for a failure.
+  claim before ask(_, later, earlier) { is_new_pair(0, later, earlier) }
+  claim before ask(_, later, earlier) { leaves_open(Groups.new(), later, earlier) }
+  claim if succeeds { result.keeps_answers() }
   claim if succeeds {
     every ask(_, a, b) returned answer { says(items, compare, a, b, answer) }
   }
-
-  // Once the comparison has failed, there's no result.
-  claim if succeeds { ask never failed }
 
   // With a consistent comparison it succeeds, and knows what that would say of any two items.
   claim if is_consistent(items, compare) {
@@ -114,19 +108,11 @@ pub fn sort_checked<T, E>(items: [T], compare: fn(T, T) -> Comparison fails E) -
     fails E | Inconsistent {
   claim if succeeds { result.size() == items.size }
 
-  // Every pair is compared exactly once, the later item first, and the comparison never failed.
-  claim before ask(_, later, earlier) {
-    earlier < later and ask(first: later, second: earlier) never called
-  }
-
-  claim if succeeds { has_asked_all_below(items.size) and ask never failed }
-
-  // Whatever the comparison is, a result agrees with every answer, and each is the comparison's
-  // own.
+  claim before ask(_, later, earlier) { is_new_pair(0, later, earlier) }
+  claim if succeeds { has_asked_all_below(items.size) }
+  claim if succeeds { result.keeps_answers() }
   claim if succeeds {
-    every ask(_, a, b) returned answer {
-      b < a < items.size and result.compare(a, b) == answer and says(items, compare, a, b, answer)
-    }
+    every ask(_, a, b) returned answer { says(items, compare, a, b, answer) }
   }
 
   // So the order never goes against the comparison, even one that isn't known to be consistent.
@@ -171,14 +157,12 @@ pub fn sort_alike<T, E, K: Key + Owned + Copy>(
   spec is_right = is_consistent(items, compare) and are_true_kinds(items, compare, kind_of)
 
   claim if succeeds { result.size() == items.size }
-  claim before ask(_, later, earlier) {
-    earlier < later and ask(first: later, second: earlier) never called
-  }
 
+  claim before ask(_, later, earlier) { is_new_pair(0, later, earlier) }
+  claim before ask(_, later, earlier) { leaves_open(Groups.new(), later, earlier) }
+  claim if succeeds { result.keeps_answers() }
   claim if succeeds {
-    ask never failed and every ask(_, a, b) returned answer {
-      b < a < items.size and result.compare(a, b) == answer and says(items, compare, a, b, answer)
-    }
+    every ask(_, a, b) returned answer { says(items, compare, a, b, answer) }
   }
 
   // If what's said is true, it succeeds, and knows what the comparison would say of any two items.
@@ -211,29 +195,14 @@ pub fn Poset.add<T, E>(
     identical(self, old self) and identical(items, old items)
   }
 
-  // Only a new item is compared, always with an earlier one, and no pair is compared twice.
-  claim before ask(_, later, earlier) {
-    earlier < later and later >= old @size() and ask(first: later, second: earlier) never called
-  }
+  claim @extends(old self)
 
-  // No pair is compared that's settled by the result as it was and the answers since.
+  claim before ask(_, later, earlier) { is_new_pair(old @size(), later, earlier) }
   claim before ask(_, later, earlier) { leaves_open(old @groups, later, earlier) }
-
-  // Whatever the comparison is, the earlier items stand as they did, and every answer is kept.
-  claim every a in 0..old @size() {
-    every b in 0..old @size() { @is_at_most(a, b) == (old self).is_at_most(a, b) }
-  }
-
-  claim if succeeds {
-    every ask(_, a, b) returned answer { b < a < @size() and @compare(a, b) == answer }
-  }
-
-  // Every answer is the comparison's own, and once that has failed, so does the addition.
+  claim if succeeds { @keeps_answers() }
   claim if succeeds {
     every ask(_, a, b) returned answer { says(items, compare, a, b, answer) }
   }
-
-  claim if succeeds { ask never failed }
 
   // With a consistent comparison it succeeds, and knows what that would say of any two items.
   claim if was_right { succeeds and @is_sort_of(items, compare) }
@@ -256,8 +225,17 @@ pub fn Poset.add_from<T, E>(
   // However it ends, no item is lost, repeated or moved past another.
   claim identical(items + waiting, lengthened)
   claim if succeeds { waiting.is_empty() and @size() == items.size }
-  claim if fails {
+  claim if fails or (old waiting).is_empty() {
     identical(self, old self) and identical(items, old items) and identical(waiting, old waiting)
+  }
+
+  claim @extends(old self)
+
+  claim before ask(_, later, earlier) { is_new_pair(old @size(), later, earlier) }
+  claim before ask(_, later, earlier) { leaves_open(old @groups, later, earlier) }
+  claim if succeeds { @keeps_answers() }
+  claim if succeeds {
+    every ask(_, a, b) returned answer { says(items, compare, a, b, answer) }
   }
 
   // Like `add`, it gives a consistent comparison's answers, even where some items were said to be
@@ -294,18 +272,13 @@ pub fn Poset.add_alike_from<T, E, K: Key + Owned + Copy>(
     identical(self, old self) and identical(items, old items) and identical(waiting, old waiting)
   }
 
-  claim every a in 0..old @size() {
-    every b in 0..old @size() { @is_at_most(a, b) == (old self).is_at_most(a, b) }
-  }
+  claim @extends(old self)
 
-  claim before ask(_, later, earlier) {
-    earlier < later and later >= old @size() and ask(first: later, second: earlier) never called
-  }
-
+  claim before ask(_, later, earlier) { is_new_pair(old @size(), later, earlier) }
+  claim before ask(_, later, earlier) { leaves_open(old @groups, later, earlier) }
+  claim if succeeds { @keeps_answers() }
   claim if succeeds {
-    ask never failed and every ask(_, a, b) returned answer {
-      b < a < @size() and @compare(a, b) == answer and says(items, compare, a, b, answer)
-    }
+    every ask(_, a, b) returned answer { says(items, compare, a, b, answer) }
   }
 
   // If what's said is true, it succeeds, and knows what the comparison would say of any two items.

@@ -18,6 +18,12 @@ internal fn ask<T, E>(
   compare(items[first], items[second])
 }
 
+// The first item isn't among the `known_count` that were there before the call, the second is an
+// earlier one, and they haven't been compared. So no pair comes up twice, either way round.
+pub spec fn is_new_pair(known_count: Size, later: Size, earlier: Size) -> Bool {
+  earlier < later and later >= known_count and ask(first: later, second: earlier) never called
+}
+
 // Every two of the items before `end` have been compared, the later one first.
 pub spec fn has_asked_all_below(end: Size) -> Bool {
   every later in 0..end {
@@ -32,14 +38,8 @@ pub spec fn has_answers(groups: Groups) -> Bool {
   }
 }
 
-// The answers so far don't settle this pair, since it could still be comparable or incomparable.
-pub spec fn is_unsettled(a: Size, b: Size) -> Bool {
-  (any order: Order { is_possible(order) and order.compare(a, b) == :incomparable })
-    and any order: Order { is_possible(order) and order.compare(a, b) != :incomparable }
-}
-
-// The same, given also how these groups' items stand. A call's claims only see its own questions,
-// so this is how they speak of the earlier ones.
+// The answers so far and the groups don't settle this pair, since it could still be comparable or
+// incomparable. A call's claims only see its own questions, so the groups stand for earlier ones.
 pub spec fn leaves_open(groups: Groups, a: Size, b: Size) -> Bool {
   (any order: Order {
     is_possible(order) and agrees_with(groups, order) and order.compare(a, b) == :incomparable

@@ -55,6 +55,19 @@ pub spec fn Poset.can_lengthen<T, E>(
 
 pub spec fn Poset.has_nothing_alike(self) -> Bool { @groups.has_nothing_alike() }
 
+// The items that were there before stand to one another as they did.
+spec fn Poset.extends(self, before: Poset) -> Bool {
+  every a in 0..before.size() {
+    every b in 0..before.size() { @is_at_most(a, b) == before.is_at_most(a, b) }
+  }
+}
+
+// The comparison hasn't failed in this call, and the result agrees with every answer that it gave.
+spec fn Poset.keeps_answers(self) -> Bool {
+  ask never failed
+    and every ask(_, a, b) returned answer { b < a < @size() and @compare(a, b) == answer }
+}
+
 // The positions from 0 up to `count` that aren't `removed`, in ascending order.
 pub spec fn remaining(count: Int, removed: [Size]) -> [Int] {
   range_list(0, count).filter(position => not order.is_among(removed, position))
