@@ -11,6 +11,8 @@
 // - A result agrees with every answer, and there's none after a failure (`keeps_answers`).
 // - Every answer is the comparison's own, so none is for a swapped pair or stands in for a failure
 //   (`says`).
+//
+// terms.stet has the terms for an importer's claims, and says which to use when.
 
 pub module
 
@@ -205,6 +207,7 @@ pub fn Poset.add<T, E>(
   }
 
   // With a consistent comparison it succeeds, and knows what that would say of any two items.
+  // `add_from` has the wider claim, for a result that has taken some items as alike.
   claim if was_right { succeeds and @is_sort_of(items, compare) }
 
   @add_from(edit items, edit added, compare)

@@ -2,6 +2,17 @@
 
 part of poset
 
+// Four terms say that a result is right for a list. They differ in what they say of the items that
+// it has taken as alike, which only matters to a later addition:
+// - `has_answers_of` says nothing of them. Use it for a result that you'll only read or remove
+//   from.
+// - `is_sort_of` says that there are none. Use it if you never give kinds. `sort` and
+//   `sort_checked` establish it, and `add`, `add_from` and `remove` keep it.
+// - `is_sort_by_kind` says that they share a kind. Use it if you always give kinds. `sort_alike`
+//   establishes it, and `add_alike_from` and `remove` keep it.
+// - `can_lengthen` says that they're still alike in a longer list. Use it before `add_from` on a
+//   result that was given kinds, which then leaves `has_answers_of`.
+
 // The result is for as many items as these, and has the comparison's answer for every two of them.
 pub spec fn Poset.has_answers_of<T, E>(
   self,
@@ -15,7 +26,7 @@ pub spec fn Poset.has_answers_of<T, E>(
   }
 }
 
-// The same, and no items have been taken as alike.
+// The result has the comparison's answers, and has taken no items as alike.
 pub spec fn Poset.is_sort_of<T, E>(
   self,
   items: [T],
@@ -24,7 +35,7 @@ pub spec fn Poset.is_sort_of<T, E>(
   @has_answers_of(items, compare) and @has_nothing_alike()
 }
 
-// The same, except that items of one kind may have been taken as alike.
+// The result has the comparison's answers, and has only taken items of one kind as alike.
 pub spec fn Poset.is_sort_by_kind<T, E, K: Key + Owned + Copy>(
   self,
   items: [T],
@@ -38,8 +49,8 @@ pub spec fn Poset.is_sort_by_kind<T, E, K: Key + Owned + Copy>(
   }
 }
 
-// The result has the comparison's answers for `items`. In the `longer` list that's still
-// consistent, and no new item tells apart two that have been taken as alike.
+// The result has the comparison's answers for `items`. The comparison is consistent for the
+// `longer` list too, and no new item tells apart two that have been taken as alike.
 pub spec fn Poset.can_lengthen<T, E>(
   self,
   items: [T],
