@@ -11,7 +11,8 @@ import ./kinds { Kinds }
 import ./placement { Placement }
 import ./possible { Order }
 import ./questions {
-  agrees_with, ask, has_answers, has_asked_all_below, is_new_pair, is_possible, leaves_open,
+  agrees_with, ask, has_answers, has_asked_all_below, is_new_pair, is_unsettled, leaves_open,
+  places_next_item,
 }
 import ./relation { Relation }
 
@@ -163,7 +164,7 @@ fn search<T, E>(
     every ask(_, _, earlier) returned _ { not may_ask(groups, earlier, placement) }
   }
 
-  claim before ask(_, later, earlier) { leaves_open_with(groups, old placement, later, earlier) }
+  claim before ask(_, later, earlier) { is_unsettled(groups, old placement, later, earlier) }
 
   decreases run.size
 
@@ -202,7 +203,7 @@ fn ask_about<T, E>(
     succeeds and placement.is_true(truth, groups.relation) and result == truth[group]
   }
 
-  claim before ask(_, later, earlier) { leaves_open_with(groups, old placement, later, earlier) }
+  claim before ask(_, later, earlier) { is_unsettled(groups, old placement, later, earlier) }
 
   (first, second) = (groups.group_of.size, groups.leaders[group])
   spec comparable: Comparison = if placement.allows(group, :less) { :less } else { :greater }

@@ -113,11 +113,19 @@ pub spec fn Groups.compare(self, a: Int, b: Int) -> Comparison {
   Comparison.of(@is_at_most(a, b), @is_at_most(b, a))
 }
 
-pub spec fn Groups.is_at_most(self, a: Int, b: Int) -> Bool {
+pub spec fn Groups.is_at_most(self, a: Int, b: Int) -> Bool { @is_equal(a, b) or @is_less(a, b) }
+
+pub spec fn Groups.is_less(self, a: Int, b: Int) -> Bool {
   0 <= a < @group_of.size
     and 0 <= b < @group_of.size
-    and ((@group_of[a] == @group_of[b] and not @is_alike(a, b))
-      or @relation.below[@group_of[b]].has(@group_of[a]))
+    and @relation.below[@group_of[b]].has(@group_of[a])
+}
+
+pub spec fn Groups.is_equal(self, a: Int, b: Int) -> Bool {
+  0 <= a < @group_of.size
+    and 0 <= b < @group_of.size
+    and @group_of[a] == @group_of[b]
+    and not @is_alike(a, b)
 }
 
 // These are two different items that have been taken as alike.

@@ -27,9 +27,8 @@ import ./groups { Groups, follows_longer_list, knows_every_pair }
 import ./kinds { Kinds, are_true_kinds, share_a_kind }
 import ./layers { layer_numbers }
 import ./neighbors { are_neighbors, groups_just_above, groups_just_below }
-import ./order { are_members, is_first_free, puts_lesser_first, stable_order }
+import ./order { are_members, is_first_free, is_valid_order, stable_order }
 import ./questions { ask, has_asked_all_below, is_new_pair, leaves_open }
-import ./relation { lists_each_once }
 import ./slots { Slots }
 import ./urgency { bring_forward, is_no_later, place_in }
 
@@ -45,12 +44,9 @@ pub type Poset {
   groups: Groups,
   members: List<List<Size>>,  // Each group's items.
 }
-  claim are_members(@groups.relation, @groups.group_of, @members)
-  claim @order.size == @groups.group_of.size and lists_each_once(@order, @groups.group_of.size)
-  claim puts_lesser_first(@groups.relation, @groups.group_of, @order)
-  claim every place, item in @order {
-    is_first_free(@groups.relation, @groups.group_of, @order[..place], item)
-  }
+  claim are_members(@groups, @members)
+  claim is_valid_order(@groups, @order)
+  claim every place, item in @order { is_first_free(@groups, @order[..place], item) }
   claim @keeps_ties(@order)
 
 // The fewest chains that hold every item, and a largest set of mutually incomparable items. They're
@@ -197,7 +193,7 @@ pub fn Poset.add<T, E>(
     identical(self, old self) and identical(items, old items)
   }
 
-  claim @extends(old self)
+  claim @groups.extends(old @groups)  // The earlier items stand as they did.
 
   claim before ask(_, later, earlier) { is_new_pair(old @size(), later, earlier) }
   claim before ask(_, later, earlier) { leaves_open(old @groups, later, earlier) }
@@ -232,7 +228,7 @@ pub fn Poset.add_from<T, E>(
     identical(self, old self) and identical(items, old items) and identical(waiting, old waiting)
   }
 
-  claim @extends(old self)
+  claim @groups.extends(old @groups)  // The earlier items stand as they did.
 
   claim before ask(_, later, earlier) { is_new_pair(old @size(), later, earlier) }
   claim before ask(_, later, earlier) { leaves_open(old @groups, later, earlier) }
@@ -275,7 +271,7 @@ pub fn Poset.add_alike_from<T, E, K: Key + Owned + Copy>(
     identical(self, old self) and identical(items, old items) and identical(waiting, old waiting)
   }
 
-  claim @extends(old self)
+  claim @groups.extends(old @groups)  // The earlier items stand as they did.
 
   claim before ask(_, later, earlier) { is_new_pair(old @size(), later, earlier) }
   claim before ask(_, later, earlier) { leaves_open(old @groups, later, earlier) }
@@ -524,7 +520,7 @@ fn Poset.of(take groups: Groups) -> Poset {
   claim identical(result.groups, old groups)
 
   members = positions_by_label(groups.group_of, groups.relation.size())
-  Poset { order: stable_order(groups.relation, groups.group_of, members), groups, members }
+  Poset { order: stable_order(groups, members), groups, members }
 }
 
 fn Poset.items_in(self, chosen: BitSet) -> List<Size> {

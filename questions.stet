@@ -2,6 +2,7 @@
 
 import ./comparison { Comparison, says }
 import ./groups { Groups }
+import ./placement { Placement }
 import ./possible { Order }
 
 // Every comparison has to go through here, since the claims about what's asked only see these
@@ -38,15 +39,27 @@ pub spec fn has_answers(groups: Groups) -> Bool {
   }
 }
 
-// The answers so far and the groups don't settle this pair, since it could still be comparable or
-// incomparable. A call's claims only see its own questions, so the groups stand for earlier ones.
-pub spec fn leaves_open(groups: Groups, a: Size, b: Size) -> Bool {
+// The answers so far don't settle this pair. A call's claims only see its own questions, so the
+// `known` groups stand for those of earlier calls.
+pub spec fn leaves_open(known: Groups, a: Size, b: Size) -> Bool { is_unsettled(known, none, a, b) }
+
+// The pair could still be comparable, and could still be incomparable. A helper that's called
+// partway through placing the next item gives the `placement` that it started with.
+pub spec fn is_unsettled(groups: Groups, placement: Placement?, a: Size, b: Size) -> Bool {
   (any order: Order {
-    is_possible(order) and agrees_with(groups, order) and order.compare(a, b) == :incomparable
+    is_possible(order, groups, placement) and order.compare(a, b) == :incomparable
   })
     and any order: Order {
-      is_possible(order) and agrees_with(groups, order) and order.compare(a, b) != :incomparable
+      is_possible(order, groups, placement) and order.compare(a, b) != :incomparable
     }
+}
+
+// A consistent comparison could have this order, and would have given every answer so far.
+spec fn is_possible(order: Order, groups: Groups, placement: Placement?) -> Bool {
+  order.is_consistent()
+    and agrees_with(groups, order)
+    and (placement is not some(known) or places_next_item(groups, order, known))
+    and every ask(_, a, b) returned answer { order.compare(a, b) == answer }
 }
 
 // The order has the items so far standing as the groups do.
@@ -56,7 +69,13 @@ pub spec fn agrees_with(groups: Groups, order: Order) -> Bool {
   }
 }
 
-// A consistent comparison could have this order, and would have given every answer so far.
-pub spec fn is_possible(order: Order) -> Bool {
-  order.is_consistent() and every ask(_, a, b) returned answer { order.compare(a, b) == answer }
+// The order has the next item standing to the others as the placement does, where that's settled.
+pub spec fn places_next_item(groups: Groups, order: Order, placement: Placement) -> Bool {
+  next = groups.group_of.size
+  every item, group in groups.group_of {
+    if not placement.is_open(group) {
+      order.is_at_most(item, next) == placement.lesser.has(group)
+        and order.is_at_most(next, item) == placement.greater.has(group)
+    }
+  }
 }

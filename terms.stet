@@ -66,13 +66,6 @@ pub spec fn Poset.can_lengthen<T, E>(
 
 pub spec fn Poset.has_nothing_alike(self) -> Bool { @groups.has_nothing_alike() }
 
-// The items that were there before stand to one another as they did.
-spec fn Poset.extends(self, before: Poset) -> Bool {
-  every a in 0..before.size() {
-    every b in 0..before.size() { @is_at_most(a, b) == before.is_at_most(a, b) }
-  }
-}
-
 // The comparison hasn't failed in this call, and the result agrees with every answer that it gave.
 spec fn Poset.keeps_answers(self) -> Bool {
   ask never failed
@@ -85,32 +78,19 @@ pub spec fn remaining(count: Int, removed: [Size]) -> [Int] {
 }
 
 // The same as `compare(a, b) == :less`.
-pub spec fn Poset.is_less(self, a: Int, b: Int) -> Bool {
-  0 <= a < @size()
-    and 0 <= b < @size()
-    and @groups.relation.below[@groups.group_of[b]].has(@groups.group_of[a])
-}
+pub spec fn Poset.is_less(self, a: Int, b: Int) -> Bool { @groups.is_less(a, b) }
 
 // The same as `compare(a, b) is :less | :equal`.
-pub spec fn Poset.is_at_most(self, a: Int, b: Int) -> Bool { @is_equal(a, b) or @is_less(a, b) }
+pub spec fn Poset.is_at_most(self, a: Int, b: Int) -> Bool { @groups.is_at_most(a, b) }
 
 // The same as `compare(a, b) == :equal`.
-pub spec fn Poset.is_equal(self, a: Int, b: Int) -> Bool {
-  0 <= a < @size()
-    and 0 <= b < @size()
-    and @groups.group_of[a] == @groups.group_of[b]
-    and not @is_alike(a, b)
-}
+pub spec fn Poset.is_equal(self, a: Int, b: Int) -> Bool { @groups.is_equal(a, b) }
 
 // These are two different items that the result has taken as alike.
 pub spec fn Poset.is_alike(self, a: Int, b: Int) -> Bool { @groups.is_alike(a, b) }
 
 // The list has every item once, and none before one that's less than it.
-pub spec fn Poset.is_valid_order(self, items: [Size]) -> Bool {
-  items.size == @size() and lists_each_once(items, @size()) and every later in 0..items.size {
-    every earlier in 0..later { not @is_less(items[later], items[earlier]) }
-  }
-}
+pub spec fn Poset.is_valid_order(self, items: [Size]) -> Bool { is_valid_order(@groups, items) }
 
 // The item is named as urgent, or is less than one that is.
 pub spec fn Poset.is_brought_forward(self, urgent: [Size], item: Int) -> Bool {

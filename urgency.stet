@@ -7,8 +7,8 @@ part proofs/urgency
 
 import bitset { BitSet }
 import ./groups { Groups }
-import ./order { is_among, puts_lesser_first }
-import ./relation { has_full_size, lists_each_once }
+import ./order { are_items, is_among, is_ready, is_valid_order, is_valid_start }
+import ./relation { has_full_size }
 
 // Returns every item of `order`, with each `urgent` one as early as the more urgent ones leave it
 // room to be.
@@ -139,28 +139,11 @@ pub spec fn place_in(items: [Size], item: Int) -> Int {
   items.find_where(other => other == item) else items.size
 }
 
-pub spec fn is_less(groups: Groups, a: Int, b: Int) -> Bool {
-  0 <= a < groups.group_of.size
-    and 0 <= b < groups.group_of.size
-    and groups.relation.below[groups.group_of[b]].has(groups.group_of[a])
-}
-
-pub spec fn are_items(groups: Groups, items: [Size]) -> Bool {
-  every item in items { item < groups.group_of.size }
-}
-
-// The list has every item once, and none before one that's less than it.
-pub spec fn is_valid_order(groups: Groups, items: [Size]) -> Bool {
-  items.size == groups.group_of.size
-    and lists_each_once(items, groups.group_of.size)
-    and puts_lesser_first(groups.relation, groups.group_of, items)
-}
-
 // The item is one of these, or is less than one.
 pub spec fn is_called_for(groups: Groups, items: [Size], item: Int) -> Bool {
   opaque
 
-  any other in items { other == item or is_less(groups, item, other) }
+  any other in items { other == item or groups.is_less(item, other) }
 }
 
 // The first of the `turns` that has different places in the two lists is earlier in `placed`.
@@ -193,7 +176,7 @@ pub spec fn is_prompt(groups: Groups, turns: [Size], placed: [Size], end: Int, i
   require 0 <= end <= placed.size
 
   every at in 0..end {
-    is_less(groups, placed[at], item)
+    groups.is_less(placed[at], item)
       or any later in at..end { place_in(turns, placed[later]) < place_in(turns, item) }
   }
 }

@@ -58,28 +58,6 @@ spec fn holds_answers(groups: Groups, placement: Placement) -> Bool {
   every ask(_, _, earlier) returned answer { holds(groups, placement, earlier, answer) }
 }
 
-// The order agrees with the groups, and with all that's settled of the next item.
-spec fn admits(groups: Groups, order: Order, placement: Placement) -> Bool {
-  agrees_with(groups, order) and every item, group in groups.group_of {
-    if not placement.is_open(group) {
-      order.is_at_most(item, groups.group_of.size) == placement.lesser.has(group)
-        and order.is_at_most(groups.group_of.size, item) == placement.greater.has(group)
-    }
-  }
-}
-
-// The same as `leaves_open`, for a helper that's also given what's settled of the next item.
-spec fn leaves_open_with(groups: Groups, placement: Placement, a: Size, b: Size) -> Bool {
-  (any order: Order {
-    is_possible(order) and admits(groups, order, placement) and order.compare(a, b) == :incomparable
-  })
-    and any order: Order {
-      is_possible(order)
-        and admits(groups, order, placement)
-        and order.compare(a, b) != :incomparable
-    }
-}
-
 // Whether `a` is at most `b` if the next item gives this answer about a group, and is incomparable
 // with every group that's then still open.
 spec fn would_be_at_most(
@@ -131,7 +109,9 @@ proof fn could_answer(groups: Groups, placement: Placement, group: Size, answer:
   require placement.fits(groups.relation), group < groups.leaders.size, placement.is_open(group)
   require answer != :equal, placement.allows(group, answer)
 
-  claim order.is_consistent() and admits(groups, order, placement)
+  claim order.is_consistent()
+    and agrees_with(groups, order)
+    and places_next_item(groups, order, placement)
   claim order.compare(groups.group_of.size, groups.leaders[group]) == answer
 
   prove not placement.lesser.has(group) and not placement.greater.has(group)

@@ -15,29 +15,14 @@ spec fn are_turns(groups: Groups, turns: [Size], named_count: Int) -> Bool {
     and (every item in 0..groups.group_of.size { place_in(turns, item) < turns.size })
     and every turn in named_count..turns.size {
       every item in 0..groups.group_of.size {
-        if is_less(groups, item, turns[turn]) { place_in(turns, item) < turn }
+        if groups.is_less(item, turns[turn]) { place_in(turns, item) < turn }
       }
     }
 }
 
 spec fn is_under(groups: Groups, turns: [Size], held: Size?, turn: Int) -> Bool {
   0 <= turn < turns.size
-    and (held is not some(high)
-      or (high < turns.size and is_less(groups, turns[turn], turns[high])))
-}
-
-// All that's less than the item has been placed.
-spec fn is_ready(groups: Groups, placed: [Size], item: Int) -> Bool {
-  every other in 0..groups.group_of.size {
-    if is_less(groups, other, item) { is_among(placed, other) }
-  }
-}
-
-spec fn is_valid_start(groups: Groups, placed: [Size]) -> Bool {
-  are_items(groups, placed)
-    and placed.all_distinct(item => item)
-    and puts_lesser_first(groups.relation, groups.group_of, placed)
-    and every item in placed { is_ready(groups, placed, item) }
+    and (held is not some(high) or (high < turns.size and groups.is_less(turns[turn], turns[high])))
 }
 
 // The waiting items descend, and each item whose turn has passed is placed or put off.
@@ -52,7 +37,7 @@ spec fn is_at_turn(
     and (every held in waiting { held < turn and not is_among(placed, turns[held]) })
     and (every j in 0..waiting.size {
       every i in 0..j {
-        waiting[i] < waiting[j] and is_less(groups, turns[waiting[j]], turns[waiting[i]])
+        waiting[i] < waiting[j] and groups.is_less(turns[waiting[j]], turns[waiting[i]])
       }
     })
     and every past in 0..turn {
@@ -67,7 +52,7 @@ spec fn is_put_off(groups: Groups, turns: [Size], waiting: [Size], turn: Int) ->
   require 0 <= turn < turns.size
 
   any held in waiting {
-    held <= turn and not is_less(groups, turns[turn], turns[held])
+    held <= turn and not groups.is_less(turns[turn], turns[held])
   }
 }
 
@@ -92,7 +77,7 @@ proof fn place_in_joined(front: [Size], back: [Size], item: Int) {
 }
 
 proof fn none_is_less_than_itself(groups: Groups) {
-  claim every item, group in groups.group_of { not is_less(groups, item, item) } by {
+  claim every item, group in groups.group_of { not groups.is_less(item, item) } by {
     prove groups.relation.ascending[groups.relation.rank(group)] == group
   }
 }
@@ -107,7 +92,7 @@ proof fn lesser_items_are_earlier(groups: Groups, order: [Size]) {
   require is_valid_order(groups, order)
   claim every low in 0..groups.group_of.size {
     every high in 0..groups.group_of.size {
-      if is_less(groups, low, high) { place_in(order, low) < place_in(order, high) }
+      if groups.is_less(low, high) { place_in(order, low) < place_in(order, high) }
     }
   }
 
@@ -162,7 +147,7 @@ spec fn is_needed(
 ) -> Bool {
   0 <= turn < turns.size
     and not is_among(placed, turns[turn])
-    and every held in waiting { held < turn and is_less(groups, turns[turn], turns[held]) }
+    and every held in waiting { held < turn and groups.is_less(turns[turn], turns[held]) }
 }
 
 // Any lesser item that had an earlier turn would have been needed then. So would this one.
@@ -177,7 +162,7 @@ proof fn earlier_turns_are_done(
     is_needed(groups, turns, placed, waiting, turn)
   claim place_in(turns, turns[turn]) == turn
   claim every past in 0..turn {
-    if is_less(groups, turns[past], turns[turn]) { is_among(placed, turns[past]) }
+    if groups.is_less(turns[past], turns[turn]) { is_among(placed, turns[past]) }
   }
 }
 
@@ -285,13 +270,13 @@ proof fn is_ahead_for_a_reason(
   require place_in(turns, placed[second]) < turns.size
   decreases place_in(turns, placed[second])
   claim any turn in 0..place_in(turns, placed[second]) + 1 {
-    turns[turn] == placed[first] or is_less(groups, placed[first], turns[turn])
+    turns[turn] == placed[first] or groups.is_less(placed[first], turns[turn])
   }
 
   prove every later in first..second {
     if place_in(turns, placed[later]) < place_in(turns, placed[second]) {
       any turn in 0..place_in(turns, placed[second]) {
-        turns[turn] == placed[first] or is_less(groups, placed[first], turns[turn])
+        turns[turn] == placed[first] or groups.is_less(placed[first], turns[turn])
       }
     }
   } by {
