@@ -1,43 +1,30 @@
 // Holds changes to their costs: a fraction of a fresh sort's, and no more as items come and go.
 // Bringing boxes forward is held to a fraction of the same sort.
 
-import poset { Comparison, Poset }
+import poset { Poset }
 import random
 import tasks
+import ./helpers/cartons { Carton, by_size, random_boxes }
+import ./helpers/checks { insist }
 
 // A hundred boxes and their result take about a tenth of this, so it leaves no room to keep even
 // ten bytes for each box that has gone.
 const churn_memory = 1 << 20
 
-data Carton { width: Int, depth: Int, height: Int }
+// With sides up to this, the boxes are nearly all different.
+const side_limit = 1 << 30
 
 type Stock { boxes: List<Carton>, sorted: Poset, rng: random.Rng, comparisons: Int = 0 }
 
-fn is_within(a: Carton, b: Carton) -> Bool {
-  a.width <= b.width and a.depth <= b.depth and a.height <= b.height
-}
-
-fn by_size(a: Carton, b: Carton) -> Comparison { Comparison.of(is_within(a, b), is_within(b, a)) }
-
-fn insist(holds: Bool, rule: Str) {
-  if not holds { panic("it isn't true that {rule}") }
-}
-
-fn random_boxes(edit rng: random.Rng, count: Size) -> List<Carton> {
-  List.filled_by(count, _ => {
-    Carton { width: rng.below(1 << 30), depth: rng.below(1 << 30), height: rng.below(1 << 30) }
-  })
-}
-
 fn Stock.new(count: Size) -> Stock {
   var rng = random.new(7)
-  boxes = random_boxes(edit rng, count)
+  boxes = random_boxes(edit rng, count, side_limit)
   Stock { boxes, sorted: poset.sort(boxes, by_size), rng }
 }
 
 fn Stock.add(edit self, count: Size) {
   var comparisons = 0
-  @sorted.add(edit @boxes, random_boxes(edit @rng, count), (a, b) => {
+  @sorted.add(edit @boxes, random_boxes(edit @rng, count, side_limit), (a, b) => {
     comparisons += 1
     by_size(a, b)
   })

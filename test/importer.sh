@@ -1,14 +1,6 @@
 #!/bin/sh
 # Adds this package to an empty project, as a user would, and runs README.md's examples there.
-set -eu
-
-package=$PWD
-project=$(mktemp -d)
-trap 'rm -rf "$project"' EXIT
-cd "$project"
-
-stet new . tool empty > /dev/null
-stet add "$package" local/poset
+. test/helpers/importing.sh
 
 # Each example is a whole program.
 awk '/^```/ { inside = $0 == "```stet"; count += inside; next }

@@ -1,15 +1,7 @@
 #!/bin/sh
 # Proves a program that relies on this package's claims. That proves them again in the importer's
 # project, for its own types and without proofs/found, so a proof that passes here can fail there.
-set -eu
-
-package=$PWD
-project=$(mktemp -d)
-trap 'rm -rf "$project"' EXIT
-cd "$project"
-
-stet new . tool empty > /dev/null
-stet add "$package" local/poset
+. test/helpers/importing.sh
 
 cat > src/main.stet <<'END'
 import local/poset { Comparison, Cover, Poset }

@@ -1,26 +1,13 @@
 // Sorts thousands of boxes, and checks each part of the result against the comparison itself.
 
-import poset { Comparison }
+import poset
 import random
-
-data Carton { width: Int, depth: Int, height: Int }
-
-fn is_within(a: Carton, b: Carton) -> Bool {
-  a.width <= b.width and a.depth <= b.depth and a.height <= b.height
-}
-
-fn by_size(a: Carton, b: Carton) -> Comparison { Comparison.of(is_within(a, b), is_within(b, a)) }
-
-fn insist(holds: Bool, rule: Str) {
-  if not holds { panic("it isn't true that {rule}") }
-}
+import ./helpers/cartons { by_size, is_within, random_boxes }
+import ./helpers/checks { insist }
 
 fn main() {
   var rng = random.new(7), comparisons = 0
-  boxes = List.filled_by(5000, _ => {
-    Carton { width: rng.below(60), depth: rng.below(60), height: rng.below(60) }
-  })
-
+  boxes = random_boxes(edit rng, 5000, 60)
   everything: List<Size> = List.filled_by(boxes.size, at => at)
   sorted = poset.sort(boxes, (a, b) => {
     comparisons += 1

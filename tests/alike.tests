@@ -2,6 +2,7 @@
 
 import poset { Comparison, Inconsistent, Poset }
 import random
+import /test/helpers/cartons
 import ./samples { SmallSet, by_inclusion, every_order, many_sets, positions, sparse_order }
 import ./stock { by_divisibility, expect_same_order }
 
@@ -146,24 +147,15 @@ test "the last of some alike items can be equal to a new one, and the other way 
   expect items == [20, 21] and found.compare(0, 1) == :incomparable
 }
 
-data Carton { width: Int, depth: Int, height: Int }
-
-fn fits_inside(a: Carton, b: Carton) -> Bool {
-  a.width < b.width and a.depth < b.depth and a.height < b.height
-}
-
 test "40,500 boxes of 27 sizes take under a million comparisons" {
-  boxes = List.filled_by(27 * 1500, at => {
-    Carton { width: 1 + at / 9 % 3, depth: 1 + at / 3 % 3, height: 1 + at % 3 }
-  })
-
+  boxes = cartons.stock(1500)
   var comparisons = 0
   found = poset.sort_alike(
     boxes,
     (a, b) => {
       comparisons += 1
       expect comparisons < 1_000_000
-      Comparison.of(fits_inside(a, b), fits_inside(b, a))
+      cartons.by_fit(a, b)
     },
     box => box,
   )
