@@ -1,18 +1,15 @@
 // Adding items to a sorted result.
 
 import poset { Comparison, Inconsistent }
+import ./counting { noted }
 import ./samples { SmallSet, by_inclusion, every_order, many_sets, positions }
 import ./stock { Stock, by_divisibility, expect_fresh, expect_same, the_six }
 
 test "18 and 1 join the six, and every new comparison starts with one of them" {
-  var six = the_six(), firsts = Set<Int>()
-  six.found.add(edit six.numbers, [18, 1], (a, b) => {
-    firsts.add(a)
-    by_divisibility(a, b)
-  })
-
+  var six = the_six(), pairs = List<(Int, Int)>()
+  six.found.add(edit six.numbers, [18, 1], (a, b) => noted(edit pairs, a, b, by_divisibility))
   expect six.numbers == [12, 2, 9, 3, 4, 6, 18, 1]
-  expect firsts == Set.of([18, 1])
+  expect Set.of(pairs.map(pair => pair.0)) == Set.of([18, 1])
   expect six.order() == [1, 2, 3, 9, 4, 6, 12, 18]
   expect six.layers() == [[1], [2, 3], [9, 4, 6], [12, 18]]
   expect six.just_below(6) == [9, 6]
@@ -22,9 +19,9 @@ test "18 and 1 join the six, and every new comparison starts with one of them" {
 // Sorts the first `count` sets and adds the rest, `batch` at a time. Returns the pairs compared.
 fn pairs_compared(sets: [Int], count: Size, batch: Size) -> List<(Size, Size)> {
   var pairs = List<(Size, Size)>(), items = positions(count)
-  var found = poset.sort(items, (a, b) => noted(edit pairs, sets, a, b))
+  var found = poset.sort(items, (a, b) => noted_at(edit pairs, sets, a, b))
   for added in positions(sets.size)[count..].chunks(batch) {
-    found.add(edit items, added, (a, b) => noted(edit pairs, sets, a, b))
+    found.add(edit items, added, (a, b) => noted_at(edit pairs, sets, a, b))
   }
 
   expect items == positions(sets.size)
@@ -32,9 +29,8 @@ fn pairs_compared(sets: [Int], count: Size, batch: Size) -> List<(Size, Size)> {
   pairs
 }
 
-fn noted(edit pairs: List<(Size, Size)>, sets: [Int], a: Size, b: Size) -> Comparison {
-  pairs.push((a, b))
-  by_inclusion(sets[a], sets[b])
+fn noted_at(edit pairs: List<(Size, Size)>, sets: [Int], a: Size, b: Size) -> Comparison {
+  noted(edit pairs, a, b, (first, second) => by_inclusion(sets[first], sets[second]))
 }
 
 test "sorting part of a list and adding the rest asks just what sorting it whole does" (

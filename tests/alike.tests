@@ -3,6 +3,7 @@
 import poset { Comparison, Inconsistent, Poset }
 import random
 import /test/helpers/cartons
+import ./counting { comparison_count, noted, pairs_to_sort }
 import ./samples { SmallSet, by_inclusion, every_order, many_sets, positions, sparse_order }
 import ./stock { by_divisibility, expect_same_order }
 
@@ -32,13 +33,9 @@ test "they stay apart as cubes come and go" {
 }
 
 test "a cube that's added to a checked sort stands as the first of its kind does" {
-  var sides: List<Int> = [2, 2, 1], waiting: List<Int> = [2], comparisons = 0
-  var found = poset.sort_checked(sides, (a, b) => {
-    comparisons += 1
-    by_side(a, b)
-  })
-
-  expect comparisons == 3
+  var sides: List<Int> = [2, 2, 1], waiting: List<Int> = [2], pairs = List<(Int, Int)>()
+  var found = poset.sort_checked(sides, (a, b) => noted(edit pairs, a, b, by_side))
+  expect pairs.size == 3
 
   found.add_alike_from(edit sides, edit waiting, (_, _) => panic("it's known"), side => side)
   expect found.order == [2, 0, 1, 3]
@@ -58,54 +55,42 @@ test "a kind is still known once its first cube has gone" {
 
 data Unmeasured {}
 
+fn unless_seven(a: Int, b: Int) -> Comparison {
+  if a == 7 or b == 7 { fail Unmeasured {} }
+  by_side(a, b)
+}
+
 test "the comparison's own failure is passed on, and nothing more is asked" {
-  var comparisons = 0
+  var pairs = List<(Int, Int)>()
   expect poset.sort_alike(
     [2, 2, 7, 4],
-    (a, b) => {
-      comparisons += 1
-      if a == 7 or b == 7 { fail Unmeasured {} }
-      by_side(a, b)
-    },
+    (a, b) => noted(edit pairs, a, b, unless_seven),
     side => side,
   ) fails Unmeasured {}
-
-  expect comparisons == 1
+  expect pairs.size == 1
 }
 
 fn no_kind(_number: Int) -> Int? { none }
 
 test "with no kinds, it asks and answers just as the ordinary sort does" {
   numbers: List<Int> = [12, 2, 9, 3, 4, 6]
-  var pairs = List<(Int, Int)>(), ordinary_pairs = List<(Int, Int)>()
-  found = poset.sort_alike(numbers, (a, b) => {
-    pairs.push((a, b))
-    by_divisibility(a, b)
-  }, no_kind)
-
-  ordinary = poset.sort(numbers, (a, b) => {
-    ordinary_pairs.push((a, b))
-    by_divisibility(a, b)
-  })
-
-  expect pairs.size == 13 and pairs == ordinary_pairs
+  var pairs = List<(Int, Int)>()
+  found = poset.sort_alike(numbers, (a, b) => noted(edit pairs, a, b, by_divisibility), no_kind)
+  expect pairs.size == 13 and pairs == pairs_to_sort(numbers, by_divisibility)
   expect found.order.map(at => numbers[at]) == [2, 3, 9, 4, 6, 12]
-  expect found.cover() == ordinary.cover()
+  expect found.cover() == poset.sort(numbers, by_divisibility).cover()
 }
 
 test "a wrong kind is taken on trust" {
   numbers: List<Int> = [2, 4, 3]
-  var comparisons = 0
+  var pairs = List<(Int, Int)>()
   found = poset.sort_alike(
     numbers,
-    (a, b) => {
-      comparisons += 1
-      by_divisibility(a, b)
-    },
+    (a, b) => noted(edit pairs, a, b, by_divisibility),
     number => if number == 4 { none } else { some("prime") },
   )
 
-  expect comparisons == 1
+  expect pairs.size == 1
   expect found.compare(2, 1) == :less
   expect found.order.map(at => numbers[at]) == [2, 3, 4]
   expect found.cover().chains.size == 2
@@ -149,6 +134,8 @@ test "the last of some alike items can be equal to a new one, and the other way 
 
 test "40,500 boxes of 27 sizes take under a million comparisons" {
   boxes = cartons.stock(1500)
+
+  // It counts as it goes, so that a slip stops the test long before 750 million comparisons.
   var comparisons = 0
   found = poset.sort_alike(
     boxes,
@@ -207,21 +194,12 @@ fn expect_as_untold(found: Poset, items: [Piece]) {
 }
 
 fn check_sort(items: [Piece]) {
-  var comparisons = 0, without_copies = 0
-  found = poset.sort_alike(items, (a, b) => {
-    comparisons += 1
-    by_nesting(a, b)
-  }, rigid_set)
-
+  var pairs = List<(Piece, Piece)>()
+  found = poset.sort_alike(items, (a, b) => noted(edit pairs, a, b, by_nesting), rigid_set)
   expect_as_untold(found, items)
 
   firsts = positions(items.size).filter(at => not items[at].is_rigid or items.find(items[at]) == at)
-  _ = poset.sort(firsts, (a, b) => {
-    without_copies += 1
-    by_nesting(items[a], items[b])
-  })
-
-  expect comparisons == without_copies
+  expect pairs.size == comparison_count(firsts.map(at => items[at]), by_nesting)
 }
 
 test "alike items cost no comparisons, and change no answer" (sets: List<SmallSet>, rigid: u64) {
@@ -283,10 +261,12 @@ test "as longer lists shrink and grow, an addition asks just what a fresh sort w
     var waiting = List.filled_by(min(batch, 80), _ => pool[rng.below(pool.size)])
     var pairs = List<(Piece, Piece)>(), fresh_pairs = List<(Piece, Piece)>()
     known = items.size
-    found.add_alike_from(edit items, edit waiting, (a, b) => {
-      pairs.push((a, b))
-      by_nesting(a, b)
-    }, rigid_set)
+    found.add_alike_from(
+      edit items,
+      edit waiting,
+      (a, b) => noted(edit pairs, a, b, by_nesting),
+      rigid_set,
+    )
 
     _ = poset.sort_alike(
       positions(items.size),

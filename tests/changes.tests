@@ -1,7 +1,8 @@
 // Long sequences of changes, checked against a plain list that's sorted afresh after each one.
 
-import poset { Poset }
+import poset { Comparison, Poset }
 import random
+import ./counting { noted, pairs_to_sort }
 import ./samples { SmallSet, by_inclusion, many_sets, positions, sorted, sparse_order }
 import ./stock { expect_fresh }
 
@@ -10,6 +11,8 @@ type Change = add(List<SmallSet>) | remove(List<u8>)
 
 // Each item has a serial number of its own, even if it was there before.
 data Item { serial: Int, set: Int }
+
+fn by_set(a: Item, b: Item) -> Comparison { by_inclusion(a.set, b.set) }
 
 type Session {
   items: List<Item> = [],
@@ -21,20 +24,14 @@ type Session {
 fn Session.add(edit self, sets: [Int]) {
   added = List.filled_by(sets.size, at => Item { serial: @next_serial + at, set: sets[at] })
   lengthened = @items + added
-  var pairs = List<(Int, Int)>(), fresh_pairs = List<(Int, Int)>()
-  @found.add(edit @items, added, (a, b) => {
-    pairs.push((a.serial, b.serial))
-    by_inclusion(a.set, b.set)
-  })
+  var pairs = List<(Item, Item)>()
+  @found.add(edit @items, added, (a, b) => noted(edit pairs, a, b, by_set))
 
   // It asks just what a fresh sort would ask about the new items, whatever has come and gone.
-  _ = poset.sort(lengthened, (a, b) => {
-    if a.serial >= @next_serial { fresh_pairs.push((a.serial, b.serial)) }
-    by_inclusion(a.set, b.set)
-  })
-
-  expect pairs == fresh_pairs
-  for (first, second) in pairs { expect first > second and @compared.add((first, second)) }
+  expect pairs == pairs_to_sort(lengthened, by_set).filter(pair => pair.0.serial >= @next_serial)
+  for (a, b) in pairs {
+    expect a.serial > b.serial and @compared.add((a.serial, b.serial))
+  }
 
   @next_serial += sets.size
   @expect_items(lengthened)

@@ -1,6 +1,7 @@
 // The checked sort, which compares every pair.
 
 import poset { Comparison, Cover, Inconsistent }
+import ./counting { comparison_count, noted }
 import ./samples { SmallSet, by_inclusion, contradictory, positions }
 import ./stock { Stock, by_divisibility, expect_same, the_six }
 
@@ -26,14 +27,14 @@ test "jobs that are compared by what they need directly are refused" {
   }
 }
 
-test "they're sorted once fetch is called less than test as well" {
-  var comparisons = 0
-  found = poset.sort_checked(jobs, (a, b) => {
-    comparisons += 1
-    if (a, b) == (Job.fetch, Job.test) { :less } else { by_direct_need(a, b) }
-  })
+fn by_any_need(a: Job, b: Job) -> Comparison {
+  if (a, b) == (Job.fetch, Job.test) { :less } else { by_direct_need(a, b) }
+}
 
-  expect comparisons == 6
+test "they're sorted once fetch is called less than test as well" {
+  var pairs = List<(Job, Job)>()
+  found = poset.sort_checked(jobs, (a, b) => noted(edit pairs, a, b, by_any_need))
+  expect pairs.size == 6
   expect found.order.map(at => jobs[at]) == [:fetch, :docs, :build, :test]
 }
 
@@ -59,36 +60,18 @@ test "it may name another answer than the ordinary sort does" {
 }
 
 test "four equal numbers take 6 comparisons, where the ordinary sort takes 3" {
-  var checked = 0, ordinary = 0
-  found = poset.sort_checked([6, 6, 6, 6], (a, b) => {
-    checked += 1
-    by_divisibility(a, b)
-  })
-
-  unchecked = poset.sort([6, 6, 6, 6], (a, b) => {
-    ordinary += 1
-    by_divisibility(a, b)
-  })
-
-  expect checked == 6 and ordinary == 3
+  var pairs = List<(Int, Int)>()
+  found = poset.sort_checked([6, 6, 6, 6], (a, b) => noted(edit pairs, a, b, by_divisibility))
+  expect pairs.size == 6 and comparison_count([6, 6, 6, 6], by_divisibility) == 3
   expect found.cover() == Cover { chains: [[0, 1, 2, 3]], incomparable: [0] }
-  expect unchecked.cover() == found.cover()
+  expect poset.sort([6, 6, 6, 6], by_divisibility).cover() == found.cover()
 }
 
 test "six numbers take 15 comparisons, where the ordinary sort takes 13" {
   numbers: List<Int> = [12, 2, 9, 3, 4, 6]
-  var checked = 0, ordinary = 0
-  found = poset.sort_checked(numbers, (a, b) => {
-    checked += 1
-    by_divisibility(a, b)
-  })
-
-  _ = poset.sort(numbers, (a, b) => {
-    ordinary += 1
-    by_divisibility(a, b)
-  })
-
-  expect checked == 15 and ordinary == 13
+  var pairs = List<(Int, Int)>()
+  found = poset.sort_checked(numbers, (a, b) => noted(edit pairs, a, b, by_divisibility))
+  expect pairs.size == 15 and comparison_count(numbers, by_divisibility) == 13
   expect found.order.map(at => numbers[at]) == [2, 3, 9, 4, 6, 12]
   expect_same(Stock { numbers, found }, the_six())
 }
@@ -115,11 +98,7 @@ test "the comparison's own failure is passed on, whichever question it was" {
 // The pairs that are compared as the `added` sets join a result for the `first`.
 fn pairs_to_add(take found: poset.Poset, first: [Int], added: [Int]) -> List<(Int, Int)> {
   var items = copy first, pairs = List<(Int, Int)>()
-  found.add(edit items, added, (a, b) => {
-    pairs.push((a, b))
-    by_inclusion(a, b)
-  })
-
+  found.add(edit items, added, (a, b) => noted(edit pairs, a, b, by_inclusion))
   pairs
 }
 

@@ -2,6 +2,7 @@
 
 import poset { Comparison, Inconsistent }
 import random
+import ./counting { comparison_count }
 import ./samples {
   SmallSet, by_inclusion, contradictory, every_order, many_sets, positions, sparse_order,
 }
@@ -47,16 +48,6 @@ test "nothing is asked that the earlier answers settle, in any order of up to fo
 
     expect possible == [sets]
   }
-}
-
-fn comparison_count<T>(items: [T], compare: fn(T, T) -> Comparison) -> Int {
-  var count = 0
-  _ = poset.sort(items, (a, b) => {
-    count += 1
-    compare(a, b)
-  })
-
-  count
 }
 
 fn shuffled(count: Size) -> List<Size> {

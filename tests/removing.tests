@@ -1,6 +1,7 @@
 // Removing items from a sorted result.
 
 import poset
+import ./counting { noted }
 import ./samples { by_inclusion, every_order, positions, sorted }
 import ./stock { Stock, by_divisibility, expect_fresh, expect_same, the_six }
 
@@ -57,17 +58,13 @@ test "the first of several equal items isn't compared once it's removed" {
 }
 
 test "a result that's been emptied can be added to" {
-  var six = the_six(), comparisons = 0
+  var six = the_six(), pairs = List<(Int, Int)>()
   six.remove(positions(6))
   expect six.numbers == [] and six.found.size() == 0
   expect six.order() == [] and six.layers() == [] and six.found.cover().chains == []
 
-  six.found.add(edit six.numbers, [4, 2], (a, b) => {
-    comparisons += 1
-    by_divisibility(a, b)
-  })
-
-  expect comparisons == 1
+  six.found.add(edit six.numbers, [4, 2], (a, b) => noted(edit pairs, a, b, by_divisibility))
+  expect pairs.size == 1
   expect six.order() == [2, 4]
 }
 
@@ -98,12 +95,12 @@ test "items that have gone don't keep a total order from being searched by halve
     sets.extend([below | (1 << (2 * rung)), below | (2 << (2 * rung))])
   }
 
-  var found = sorted(sets), comparisons = 0
+  var found = sorted(sets), pairs = List<(Int, Int)>()
   found.remove(edit sets, twins)
-  found.add(edit sets, [(1 << (2 * each(0..=30))) - 1], (a, b) => {
-    comparisons += 1
-    by_inclusion(a, b)
-  })
-
-  expect comparisons <= 5
+  found.add(
+    edit sets,
+    [(1 << (2 * each(0..=30))) - 1],
+    (a, b) => noted(edit pairs, a, b, by_inclusion),
+  )
+  expect pairs.size <= 5
 }

@@ -1,6 +1,7 @@
 // Adding in the way that leaves the items with the caller if it fails.
 
 import poset { Comparison, Inconsistent }
+import ./counting { noted }
 import ./stock { Stock, by_divisibility, expect_same, the_six }
 
 // It can't be copied, so a caller can't keep a spare.
@@ -44,10 +45,11 @@ test "they're left with the caller after a contradiction too" {
 
 test "a failure at any question changes nothing, and with none it's the same as `add`" {
   var added = the_six(), pairs = List<(Int, Int)>()
-  added.found.add(edit added.numbers, [18, 4, 1, 5], (a, b) => {
-    pairs.push((a, b))
-    by_divisibility(a, b)
-  })
+  added.found.add(
+    edit added.numbers,
+    [18, 4, 1, 5],
+    (a, b) => noted(edit pairs, a, b, by_divisibility),
+  )
 
   stop = each(0..pairs.size)
   var six = the_six(), waiting: List<Int> = [18, 4, 1, 5]

@@ -2,6 +2,7 @@
 
 import poset
 import random
+import ./counting { noted }
 import ./samples {
   SmallSet, by_inclusion, every_order, is_less, many_sets, positions, sorted, sparse_order,
 }
@@ -9,16 +10,13 @@ import ./stock { Stock, by_divisibility, expect_same, the_six }
 
 test "an urgent item comes first, with no comparison and no change to the result" {
   numbers: List<Int> = [12, 2, 9, 3, 4, 6]
-  var comparisons = 0
-  found = poset.sort(numbers, (a, b) => {
-    comparisons += 1
-    by_divisibility(a, b)
-  })
+  var pairs = List<(Int, Int)>()
+  found = poset.sort(numbers, (a, b) => noted(edit pairs, a, b, by_divisibility))
 
   six = Stock { numbers, found }
-  to_sort = comparisons
+  to_sort = pairs.size
   expect six.order_with_urgent([3]) == [3, 2, 9, 4, 6, 12]
-  expect comparisons == to_sort
+  expect pairs.size == to_sort
   expect six.order() == [2, 3, 9, 4, 6, 12]
   expect_same(six, the_six())
 }
