@@ -4,7 +4,7 @@
 import poset { Poset }
 import random
 import tasks
-import ./helpers/cartons { Carton, by_fit, fits_inside, stock }
+import ./helpers/cartons { Carton, by_fit, fits_inside }
 import ./helpers/checks { insist }
 
 // Without saying what's alike, the smallest of these stocks takes over two minutes.
@@ -13,6 +13,13 @@ const small_limit = 1s
 // Each stock should take under a tenth of this. A call that grows with the square of the boxes
 // takes several times as much, even if it goes through them 64 at a time.
 const large_limit = 20s
+
+// The 27 boxes whose sides are each 1, 2 or 3, over and over.
+fn stock(repeats: Size) -> List<Carton> {
+  List.filled_by(27 * repeats, at => {
+    Carton { width: 1 + at / 9 % 3, depth: 1 + at / 3 % 3, height: 1 + at % 3 }
+  })
+}
 
 // Each box with an odd number fits in the two that are numbered next to it. The most that can be
 // packed is all the small ones, but a first choice strands many, and links then move all along it.

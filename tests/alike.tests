@@ -2,7 +2,6 @@
 
 import poset { Comparison, Inconsistent, Poset }
 import random
-import /test/helpers/cartons
 import ./counting { comparison_count, noted, pairs_to_sort }
 import ./samples { SmallSet, by_inclusion, every_order, many_sets, positions, sparse_order }
 import ./stock { by_divisibility, expect_same_order }
@@ -132,8 +131,11 @@ test "the last of some alike items can be equal to a new one, and the other way 
   expect items == [20, 21] and found.compare(0, 1) == :incomparable
 }
 
+// `stet add` copies these tests to an importer, but not test/helpers, so they can't use its Carton.
+fn fits_inside(a: [Int; 3], b: [Int; 3]) -> Bool { a[0] < b[0] and a[1] < b[1] and a[2] < b[2] }
+
 test "40,500 boxes of 27 sizes take under a million comparisons" {
-  boxes = cartons.stock(1500)
+  boxes = List.filled_by(27 * 1500, at => [1 + at / 9 % 3, 1 + at / 3 % 3, 1 + at % 3])
 
   // It counts as it goes, so that a slip stops the test long before 750 million comparisons.
   var comparisons = 0
@@ -142,7 +144,7 @@ test "40,500 boxes of 27 sizes take under a million comparisons" {
     (a, b) => {
       comparisons += 1
       expect comparisons < 1_000_000
-      cartons.by_fit(a, b)
+      Comparison.of(fits_inside(a, b), fits_inside(b, a))
     },
     box => box,
   )

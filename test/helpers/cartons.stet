@@ -1,4 +1,4 @@
-// Boxes for the tests, and two ways to compare them.
+// Boxes for the scripts, and two ways to compare them.
 
 import poset { Comparison }
 import random
@@ -27,12 +27,5 @@ pub fn by_fit(a: Carton, b: Carton) -> Comparison {
 pub fn random_boxes(edit rng: random.Rng, count: Size, limit: Int) -> List<Carton> {
   List.filled_by(count, _ => {
     Carton { width: rng.below(limit), depth: rng.below(limit), height: rng.below(limit) }
-  })
-}
-
-// The 27 boxes whose sides are each 1, 2 or 3, over and over.
-pub fn stock(repeats: Size) -> List<Carton> {
-  List.filled_by(27 * repeats, at => {
-    Carton { width: 1 + at / 9 % 3, depth: 1 + at / 3 % 3, height: 1 + at % 3 }
   })
 }
