@@ -3,7 +3,9 @@
 import poset { Comparison, Inconsistent, Poset }
 import random
 import ./counting { comparison_count, noted, pairs_to_sort }
-import ./samples { SmallSet, by_inclusion, every_order, many_sets, positions, sparse_order }
+import ./samples {
+  SmallSet, by_inclusion, check_cover_of, every_order, many_sets, positions, sparse_order,
+}
 import ./stock { by_divisibility, expect_same_order }
 
 fn by_side(a: Int, b: Int) -> Comparison { Comparison.of(a < b, b < a) }
@@ -178,21 +180,8 @@ fn expect_as_untold(found: Poset, items: [Piece]) {
   urgent = positions(items.size).filter(at => at % 3 == 2).reversed()
   expect found.order_with_urgent(urgent) == untold.order_with_urgent(urgent)
 
-  cover = found.cover()
-  expect cover.chains.size == untold.cover().chains.size
-  expect cover.chains.size == cover.incomparable.size
-  expect cover.chains.flat_map(chain => chain).sorted() == positions(items.size)
-  for number, chain in cover.chains {
-    pick = cover.incomparable[number]
-    expect chain.has(pick)
-    for at in 1..chain.size {
-      expect by_nesting(items[chain[at - 1]], items[chain[at]]) is :less | :equal
-    }
-
-    for other in cover.incomparable[..number] {
-      expect by_nesting(items[other], items[pick]) == :incomparable
-    }
-  }
+  expect found.cover().chains.size == untold.cover().chains.size
+  check_cover_of(found, items, by_nesting)
 }
 
 fn check_sort(items: [Piece]) {

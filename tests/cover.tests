@@ -1,7 +1,7 @@
 import poset { Comparison, Cover }
 import random
 import ./samples {
-  SmallSet, check_cover_of, every_order, many_sets, positions, sorted, sparse_order,
+  SmallSet, by_inclusion, check_cover_of, every_order, many_sets, positions, sorted, sparse_order,
 }
 
 expect sorted([]).cover() == Cover { chains: [], incomparable: [] }
@@ -18,7 +18,7 @@ test "the subsets of eight things need as many chains as there are subsets of fo
   expect sorted(positions(256).map(set => Int(set))).cover().chains.size == 70
 }
 
-fn check_cover(sets: [Int]) { check_cover_of(sorted(sets), sets) }
+fn check_cover(sets: [Int]) { check_cover_of(sorted(sets), sets, by_inclusion) }
 
 test "the chains hold everything, and are as many as the incomparable items" (
   sets: List<SmallSet>,

@@ -62,25 +62,27 @@ pub fn sparse_order(seed: u64) -> List<Int> {
 
 // Valid chains and a valid set of the same size are both best, so no search is needed to check
 // them.
-pub fn check_cover_of(found: Poset, sets: [Int]) {
+pub fn check_cover_of<T>(found: Poset, items: [T], compare: fn(T, T) -> Comparison) {
   Cover { chains, incomparable } = found.cover()
-  expect chains.flat_map(chain => chain).sorted() == positions(sets.size)
+  expect chains.flat_map(chain => chain).sorted() == positions(items.size)
   expect chains.size == incomparable.size
 
   for number, chain in chains {
-    expect chain.has(incomparable[number])
-    expect sets.find(sets[incomparable[number]]) == incomparable[number]
+    pick = incomparable[number]
+    expect chain.has(pick)
+    expect not items[..pick].any(earlier => compare(earlier, items[pick]) == :equal)
     for item in chain {
-      expect chain.count(other => sets[other] == sets[item]) == sets.count(set => set == sets[item])
+      expect chain.count(other => compare(items[other], items[item]) == :equal)
+        == items.count(other => compare(other, items[item]) == :equal)
     }
 
     for at in 1..chain.size {
-      step = by_inclusion(sets[chain[at - 1]], sets[chain[at]])
+      step = compare(items[chain[at - 1]], items[chain[at]])
       expect step == :less or (step == :equal and chain[at - 1] < chain[at])
     }
 
     for other in incomparable[..number] {
-      expect by_inclusion(sets[other], sets[incomparable[number]]) == :incomparable
+      expect compare(items[other], items[pick]) == :incomparable
     }
   }
 }

@@ -1,7 +1,7 @@
 // Helpers for the tests of adding, removing and bringing forward.
 
 import poset { Comparison, Poset }
-import ./samples { check_cover_of, sorted }
+import ./samples { by_inclusion, check_cover_of, sorted }
 
 pub fn by_divisibility(a: Int, b: Int) -> Comparison { Comparison.of(b % a == 0, a % b == 0) }
 
@@ -40,7 +40,7 @@ pub fn expect_same(stock: Stock, other: Stock) {
 // The result answers as a fresh sort of these sets would, though its chains may be other ones.
 pub fn expect_fresh(found: Poset, sets: [Int]) {
   expect_same_order(found, sorted(sets))
-  check_cover_of(found, sets)
+  check_cover_of(found, sets, by_inclusion)
 }
 
 pub fn expect_same_order(found: Poset, other: Poset) {
