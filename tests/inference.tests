@@ -1,14 +1,15 @@
 // Checks each question against a plain model of what the earlier answers leave possible.
 
-import poset { Comparison, Inconsistent }
+import poset { Comparison, Inconsistent, Poset }
 import random
 import ./samples { SmallSet, by_inclusion, many_sets, positions, sorted, sparse_order }
 
 // The answers so far. Some order agrees with them just if nothing that was denied follows from
 // what was affirmed, since what was affirmed and all that follows from it is then such an order.
 type Facts {
-  at_most: List<List<Bool>>,   // Whether it follows that one item is at most another.
+  at_most: List<List<Bool>>,  // Whether it follows that one item is at most another.
   denied: List<(Size, Size)>,  // The pairs whose first item was said not to be at most the second.
+  contradiction: Inconsistent? = none,  // The answer that the earlier ones ruled out, if any.
 }
 
 fn Facts.new(count: Size) -> Facts {
@@ -52,27 +53,51 @@ fn Facts.possible(self, a: Size, b: Size) -> List<Comparison> {
   Comparison.all.filter(answer => @allows(a, b, answer))
 }
 
+// Gives whatever `reply` says of a pair, given the answers that are possible, and holds that
+// against the facts. Nothing may be asked after a contradiction.
+fn Facts.answer(
+  edit self,
+  first: Size,
+  second: Size,
+  reply: fn([Comparison]) -> Comparison,
+) -> Comparison {
+  expect @contradiction is none
+
+  possible = @possible(first, second)
+  answer = reply(possible)
+  if not possible.has(answer) { @contradiction = Inconsistent { first, second, answer } }
+  @record(first, second, answer)
+  answer
+}
+
+// Nothing was contradicted or guessed: the answers leave only one way for any two items to stand.
+fn Facts.expect_to_settle(self, items: [Size], found: Poset) {
+  expect @contradiction is none and found.size() == items.size
+  for a in 0..items.size {
+    for b in 0..a {
+      expect @possible(items[a], items[b]) == [found.compare(a, b)]
+    }
+  }
+}
+
+// Draws one of the possible answers, except that this share of the time it draws any answer at all.
+fn draw(edit rng: random.Rng, possible: [Comparison], wild_percent: Int) -> Comparison {
+  if rng.below(100) < wild_percent { return Comparison.all[rng.below(4)] }
+  possible[rng.below(possible.size)]
+}
+
 // Sorts `count` items by whatever `reply` says, given the pair and the answers that are possible.
 fn check_questions(count: Size, reply: fn(Size, Size, [Comparison]) -> Comparison) {
-  var facts = Facts.new(count), contradiction: Inconsistent? = none
-  found = poset.sort(positions(count), (first, second) => {
-    possible = facts.possible(first, second)
-    expect contradiction is none and possible.size > 1
-
-    answer = reply(first, second, possible)
-    if not possible.has(answer) { contradiction = Inconsistent { first, second, answer } }
-    facts.record(first, second, answer)
-    answer
-  }) catch Inconsistent(reported) {
-    expect contradiction == reported
+  var facts = Facts.new(count)
+  found = poset.sort(positions(count), (a, b) => facts.answer(a, b, possible => {
+    expect possible.size > 1
+    reply(a, b, possible)
+  })) catch Inconsistent(reported) {
+    expect facts.contradiction == reported
     return
   }
 
-  // Nothing was guessed either: the answers leave only one way for any two items to stand.
-  expect contradiction is none
-  for a in 0..count {
-    for b in 0..a { expect facts.possible(a, b) == [found.compare(a, b)] }
-  }
+  facts.expect_to_settle(positions(count), found)
 }
 
 fn check_sets(sets: [Int]) {
@@ -89,23 +114,17 @@ test "the same holds of longer lists" {
 
 test "the same holds of a comparison that makes up its order as it goes" (seed: u64) {
   var rng = random.new(seed)
-  check_questions(20, (_, _, possible) => possible[rng.below(possible.size)])
+  check_questions(20, (_, _, possible) => draw(edit rng, possible, wild_percent: 0))
 }
 
 test "Inconsistent is reported just when an answer contradicts the earlier ones" (seed: u64) {
   var rng = random.new(seed)
-  check_questions(20, (_, _, possible) => {
-    if rng.below(10) == 0 {
-      Comparison.all[rng.below(4)]
-    } else {
-      possible[rng.below(possible.size)]
-    }
-  })
+  check_questions(20, (_, _, possible) => draw(edit rng, possible, wild_percent: 10))
 }
 
 // Adds and removes at random, and checks each question against all the answers so far, including
 // those about items that have gone. An item is its number in `facts`, which is never used again.
-fn check_changes(seed: u64, wrong_percent: Int) {
+fn check_changes(seed: u64, wild_percent: Int) {
   var rng = random.new(seed), facts = Facts.new(32), items = List<Size>(), found = sorted([])
   for added in positions(32).chunks(1 + rng.below(4)) {
     if not items.is_empty() {
@@ -113,70 +132,43 @@ fn check_changes(seed: u64, wrong_percent: Int) {
     }
 
     lengthened = items + added
-    var learned = copy facts, contradiction: Inconsistent? = none
-    found.add(edit items, added, (a, b) => {
-      (first, second) = (lengthened.find(a), lengthened.find(b))
-      possible = learned.possible(a, b)
-      expect contradiction is none and possible.size > 1
-      expect added.has(a) and b < a
-
-      is_wild = rng.below(100) < wrong_percent
-      answer = if is_wild {
-        Comparison.all[rng.below(4)]
-      } else {
-        possible[rng.below(possible.size)]
-      }
-
-      if not possible.has(answer) {
-        contradiction = Inconsistent {
-          first: first else panic("only the list's items are compared"),
-          second: second else panic("only the list's items are compared"),
-          answer,
-        }
-      }
-
-      learned.record(a, b, answer)
-      answer
-    }) catch Inconsistent(reported) {
-      expect contradiction.take() == reported
+    var learned = copy facts
+    found.add(edit items, added, (a, b) => learned.answer(a, b, possible => {
+      expect possible.size > 1 and added.has(a) and b < a
+      draw(edit rng, possible, wild_percent)
+    })) catch Inconsistent { first, second, answer } {
+      // The failure names positions in the lengthened list.
+      expect learned.contradiction
+        == Inconsistent { first: lengthened[first], second: lengthened[second], answer }
       expect items + added == lengthened
       learned = facts
     }
 
-    expect contradiction is none and found.size() == items.size
     facts = learned
-    for a in 0..items.size {
-      for b in 0..a {
-        expect facts.possible(items[a], items[b]) == [found.compare(a, b)]
-      }
-    }
+    facts.expect_to_settle(items, found)
   }
 }
 
 test "an addition asks nothing that's settled, and reports just the contradictions" (seed: u64) {
-  check_changes(seed, wrong_percent: each(0, 20))
+  check_changes(seed, wild_percent: each(0, 20))
 }
 
 // Holds a checked sort of `count` items to the model, whatever `reply` says.
 fn check_every_pair(count: Size, reply: fn(Size, Size, [Comparison]) -> Comparison) {
-  var facts = Facts.new(count), contradiction: Inconsistent? = none
-  var answers = Map<(Size, Size), Comparison>()
+  var facts = Facts.new(count), answers = Map<(Size, Size), Comparison>()
   items = positions(count)
-  found = poset.sort_checked(items, (first, second) => {
-    expect contradiction is none and second < first and not answers.has((first, second))
+  found = poset.sort_checked(items, (a, b) => {
+    expect b < a and not answers.has((a, b))
 
-    possible = facts.possible(first, second)
-    answer = reply(first, second, possible)
-    if not possible.has(answer) { contradiction = Inconsistent { first, second, answer } }
-    facts.record(first, second, answer)
-    answers[(first, second)] = answer
+    answer = facts.answer(a, b, possible => reply(a, b, possible))
+    answers[(a, b)] = answer
     answer
   }) catch Inconsistent(reported) {
-    expect contradiction == reported
+    expect facts.contradiction == reported
     return
   }
 
-  expect contradiction is none and answers.size == count * (count - 1) / 2
+  expect facts.contradiction is none and answers.size == count * (count - 1) / 2
   for (a, b), answer in answers { expect found.compare(a, b) == answer }
 
   ordinary = poset.sort(items, (a, b) => answers.get((a, b)) else panic("every pair was asked"))
@@ -191,14 +183,8 @@ test "a checked sort of four items asks every pair, or stops at the first contra
 
 test "the same holds of more items, and a comparison that's seldom or never wrong" (seed: u64) {
   var rng = random.new(seed)
-  wrong_percent = each(0, 1, 10)
-  check_every_pair(16, (_, _, possible) => {
-    if rng.below(100) < wrong_percent {
-      Comparison.all[rng.below(4)]
-    } else {
-      possible[rng.below(possible.size)]
-    }
-  })
+  wild_percent = each(0, 1, 10)
+  check_every_pair(16, (_, _, possible) => draw(edit rng, possible, wild_percent))
 }
 
 test "the same holds of longer lists, with one answer changed or none" {
