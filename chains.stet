@@ -127,21 +127,22 @@ fn all_above(slots: Slots, lows: [Size]) -> BitSet {
 fn greedy_links(slots: Slots) -> Links {
   claim result.fit(slots)
 
-  // The groups that have tops, and how many each has, which are its first slots.
-  var links = Links.new(slots.size()), tops = List<Size>(), top_counts = copy slots.counts
+  // The groups that have tops, and how many each has, which are its first slots. A list of the
+  // slots themselves would be slower to search, since each one's group would have to be looked up.
+  var links = Links.new(slots.size()), top_groups = List<Size>(), top_counts = copy slots.counts
   for slot, group in slots.group_of {
     invariant every later in slot..slots.group_of.size { links.down[later] is none }
     invariant links.fit(slots) and top_counts.size == slots.counts.size
     invariant every low, count in top_counts { 0 < count <= slots.counts[low] }
 
     lesser = slots.relation.below[group]
-    if tops.find_last_where(low => lesser.has(low)) is some(at) {
-      low = tops[at]
+    if top_groups.find_last_where(low => lesser.has(low)) is some(at) {
+      low = top_groups[at]
       _ = links.link(slots.starts[low] + top_counts[low] - 1, slot)
-      if top_counts[low] > 1 { top_counts[low] -= 1 } else { _ = tops.remove(at) }
+      if top_counts[low] > 1 { top_counts[low] -= 1 } else { _ = top_groups.remove(at) }
     }
 
-    if slot == slots.starts[group] { tops.push(group) }
+    if slot == slots.starts[group] { top_groups.push(group) }
   }
 
   links
@@ -162,7 +163,8 @@ fn Links.link(edit self, low: Size, bottom: Size) -> Size? {
   released
 }
 
-// They're listed by their groups' numbers, and that decides which of the fewest chains are found.
+// Returns the top slot of each chain. They're listed by their groups' numbers, and that decides
+// which of the fewest chains are found.
 fn Links.tops(self, slots: Slots) -> List<Size> {
   proved require @fit(slots)
   claim every top in result { top < @up.size and @up[top] is none }

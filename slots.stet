@@ -19,7 +19,7 @@ pub type Slots {
     group < @starts.size and @starts[group] <= slot < @starts[group] + @counts[group]
   }
   claim every group, start in @starts {
-    @counts[group] > 0 and has_run(@group_of, group, start, @counts[group])
+    @counts[group] > 0 and owns_slots(@group_of, group, start, @counts[group])
   }
   claim every later in 0..@group_of.size {
     every earlier in 0..later + 1 {
@@ -42,7 +42,7 @@ internal fn Slots.new(relation: Relation, take counts: List<Size>) -> Slots {
     }
 
     invariant every other, start in starts {
-      if relation.rank(other) < done { has_run(group_of, other, start, counts[other]) }
+      if relation.rank(other) < done { owns_slots(group_of, other, start, counts[other]) }
     }
 
     starts[group] = group_of.size
@@ -111,6 +111,7 @@ pub spec fn Tried.has(self, slots: Slots, slot: Int) -> Bool {
 
 pub spec fn Tried.untried_count(self) -> Int { @left.sum() }
 
-spec fn has_run(group_of: [Size], group: Int, start: Size, count: Size) -> Bool {
+// The `count` slots from `start` are all the group's.
+spec fn owns_slots(group_of: [Size], group: Int, start: Size, count: Size) -> Bool {
   start + count <= group_of.size and every slot in start..start + count { group_of[slot] == group }
 }

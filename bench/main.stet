@@ -86,7 +86,7 @@ fn main() -> u8 {
   measure("total order", points.map(point => Point { x: point.x, y: 0, z: 0 }))
   measure("rectangles", points.map(point => Point { ..point, z: 0 }))
   measure("boxes", points)
-  measure("27 kinds of box", points.map(p => Point { x: p.x % 3, y: p.y % 3, z: p.z % 3 }))
+  measure("27 sizes of equal boxes", points.map(p => Point { x: p.x % 3, y: p.y % 3, z: p.z % 3 }))
   measure("all incomparable", List.filled_by(count, at => Point { x: at, y: -at, z: 0 }))
 
   // Lower items are each below many upper ones, but little can be inferred with only two layers.

@@ -1,5 +1,6 @@
-// Sorts millions of items of only a few kinds. However they're ordered and arranged, each call
-// should take time in proportion to the items that it's given and the positions that it returns.
+// Sorts millions of items that are each equal to one of a few sets. However they're ordered and
+// arranged, each call should take time in proportion to the items that it's given and the positions
+// that it returns.
 
 import poset { Comparison, Poset }
 import random
@@ -16,16 +17,16 @@ type Arrangement = shuffled | lowest_first | highest_first | mostly_lowest | mos
 // An item is a set, held as the bits of a number.
 fn by_inclusion(a: Int, b: Int) -> Comparison { Comparison.of(a & b == a, a & b == b) }
 
-// `kinds` has each kind after those that are less than it.
-fn arranged(kinds: [Int], arrangement: Arrangement) -> List<Int> {
+// `sets` has each set after those that are less than it.
+fn arranged(sets: [Int], arrangement: Arrangement) -> List<Int> {
   var rng = random.new(1)
-  in_blocks = List.filled_by(item_count, at => kinds[at * kinds.size / item_count])
+  in_blocks = List.filled_by(item_count, at => sets[at * sets.size / item_count])
   match arrangement {
-    :shuffled => List.filled_by(item_count, _ => kinds[rng.below(kinds.size)])
+    :shuffled => List.filled_by(item_count, _ => sets[rng.below(sets.size)])
     :lowest_first => in_blocks
     :highest_first => in_blocks.reversed()
-    :mostly_lowest => List.filled(item_count, kinds[0]) + kinds
-    :mostly_highest => List.filled(item_count, kinds[kinds.size - 1]) + kinds
+    :mostly_lowest => List.filled(item_count, sets[0]) + sets
+    :mostly_highest => List.filled(item_count, sets[sets.size - 1]) + sets
   }
 }
 
@@ -64,12 +65,12 @@ fn change_half(items: [Int]) {
 fn main() {
   limits = tasks.Limits { cpu: :total(cpu_limit) }
 
-  // One kind, a chain, three that are incomparable, and a diamond.
+  // One set, a chain, three that are incomparable, and a diamond.
   orders: List<List<Int>> = [[0], [0, 1, 3], [1, 2, 4], [0, 1, 2, 3]]
-  for kinds in orders {
+  for sets in orders {
     for arrangement in Arrangement.all {
-      Console.print("{kinds}, {arrangement.name}")
-      items = arranged(kinds, arrangement)
+      Console.print("{sets}, {arrangement.name}")
+      items = arranged(sets, arrangement)
       tasks.isolated(limits: limits, () => make_every_call(items))
       tasks.isolated(limits: limits, () => bring_forward(items))
       tasks.isolated(limits: limits, () => change_half(items))

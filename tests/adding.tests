@@ -2,8 +2,8 @@
 
 import poset { Comparison, Inconsistent }
 import ./counting { noted }
+import ./results { SortedNumbers, by_divisibility, expect_fresh, expect_same, the_six }
 import ./samples { SmallSet, by_inclusion, every_order, many_sets, positions }
-import ./stock { Stock, by_divisibility, expect_fresh, expect_same, the_six }
 
 test "18 and 1 join the six, and every new comparison starts with one of them" {
   var six = the_six(), pairs = List<(Int, Int)>()
@@ -85,8 +85,8 @@ test "an addition that fails adds none of its items, and the next one works" {
   expect six.order() == [2, 3, 9, 4, 6, 12, 18]
 }
 
-// Adds a new kind of number, an equal one and two more, and fails once `limit` pairs are compared.
-fn add_within(edit six: Stock, limit: Int, edit pairs: List<(Int, Int)>) {
+// Adds three new numbers and an equal one, and fails once `limit` pairs are compared.
+fn add_within(edit six: SortedNumbers, limit: Int, edit pairs: List<(Int, Int)>) {
   six.found.add(edit six.numbers, [18, 4, 1, 5], (a, b) => {
     pairs.push((a, b))
     if pairs.size > limit { fail Unlucky {} }
@@ -112,10 +112,10 @@ test "a failure at any question stops the addition, and its answers are forgotte
 
 test "a contradiction of the first sort is reported by positions in the lengthened list" {
   // 5 is beside 4, so it can't be below 2.
-  var stock = Stock.new([2, 4])
-  expect stock.found.add(edit stock.numbers, [4, 5], (a, b) => {
+  var few = SortedNumbers.new([2, 4])
+  expect few.found.add(edit few.numbers, [4, 5], (a, b) => {
     if (a, b) == (5, 2) { :less } else { by_divisibility(a, b) }
   }) fails Inconsistent { first: 3, second: 0, answer: :less }
 
-  expect_same(stock, Stock.new([2, 4]))
+  expect_same(few, SortedNumbers.new([2, 4]))
 }

@@ -3,10 +3,10 @@
 import poset { Comparison, Inconsistent, Poset }
 import random
 import ./counting { comparison_count, noted, pairs_to_sort }
+import ./results { by_divisibility, expect_same_except_cover }
 import ./samples {
   SmallSet, by_inclusion, check_cover_of, every_order, many_sets, positions, sparse_order,
 }
-import ./stock { by_divisibility, expect_same_order }
 
 fn by_side(a: Int, b: Int) -> Comparison { Comparison.of(a < b, b < a) }
 
@@ -175,7 +175,7 @@ fn pieces(sets: [Int], rigid: u64) -> List<Piece> {
 // The result answers as a sort that isn't told what's alike, though its chains may be other ones.
 fn expect_as_untold(found: Poset, items: [Piece]) {
   untold = poset.sort(items, by_nesting)
-  expect_same_order(found, untold)
+  expect_same_except_cover(found, untold)
 
   urgent = positions(items.size).filter(at => at % 3 == 2).reversed()
   expect found.order_with_urgent(urgent) == untold.order_with_urgent(urgent)

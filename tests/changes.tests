@@ -3,8 +3,8 @@
 import poset { Comparison, Poset }
 import random
 import ./counting { noted, pairs_to_sort }
+import ./results { expect_fresh }
 import ./samples { SmallSet, by_inclusion, many_sets, positions, sorted, sparse_order }
-import ./stock { expect_fresh }
 
 // The positions to remove are taken modulo the list's size.
 type Change = add(List<SmallSet>) | remove(List<u8>)

@@ -2,8 +2,8 @@
 
 import poset { Comparison, Cover, Inconsistent }
 import ./counting { comparison_count, noted }
+import ./results { SortedNumbers, by_divisibility, expect_same, the_six }
 import ./samples { SmallSet, by_inclusion, contradictory, positions }
-import ./stock { Stock, by_divisibility, expect_same, the_six }
 
 type Job = docs | build | test | fetch
 
@@ -73,7 +73,7 @@ test "six numbers take 15 comparisons, where the ordinary sort takes 13" {
   found = poset.sort_checked(numbers, (a, b) => noted(edit pairs, a, b, by_divisibility))
   expect pairs.size == 15 and comparison_count(numbers, by_divisibility) == 13
   expect found.order.map(at => numbers[at]) == [2, 3, 9, 4, 6, 12]
-  expect_same(Stock { numbers, found }, the_six())
+  expect_same(SortedNumbers { numbers, found }, the_six())
 }
 
 test "one item, or none, takes no comparisons" {

@@ -4,8 +4,8 @@
 import poset { Poset }
 import sim
 import tasks
+import ./results { the_six }
 import ./samples { by_inclusion, sorted }
-import ./stock { the_six }
 
 type Query =
   | compare_first

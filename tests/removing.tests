@@ -2,8 +2,8 @@
 
 import poset
 import ./counting { noted }
+import ./results { SortedNumbers, by_divisibility, expect_fresh, expect_same, the_six }
 import ./samples { by_inclusion, every_order, positions, sorted }
-import ./stock { Stock, by_divisibility, expect_fresh, expect_same, the_six }
 
 test "what was learned through 4 and 6 stays known, and a copy still has them" {
   var six = the_six()
@@ -21,15 +21,15 @@ test "what was learned through 4 and 6 stays known, and a copy still has them" {
 }
 
 test "an item stops waiting for one that's removed, and waits again when it's back" {
-  var stock = Stock.new([4, 3, 2])
-  expect stock.order() == [3, 2, 4]
+  var few = SortedNumbers.new([4, 3, 2])
+  expect few.order() == [3, 2, 4]
 
-  stock.remove([2])
-  expect stock.order() == [4, 3]
-  expect stock.layers() == [[4, 3]]
+  few.remove([2])
+  expect few.order() == [4, 3]
+  expect few.layers() == [[4, 3]]
 
-  stock.add([2])
-  expect stock.order() == [3, 2, 4]
+  few.add([2])
+  expect few.order() == [3, 2, 4]
 }
 
 // It can't be copied, which shows that changing a list only moves its items.

@@ -2,7 +2,7 @@
 
 import poset { Comparison, Inconsistent }
 import ./counting { noted }
-import ./stock { Stock, by_divisibility, expect_same, the_six }
+import ./results { SortedNumbers, by_divisibility, expect_same, the_six }
 
 // It can't be copied, so a caller can't keep a spare.
 unique type Parcel { number: Int }

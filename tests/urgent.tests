@@ -3,17 +3,17 @@
 import poset
 import random
 import ./counting { noted }
+import ./results { SortedNumbers, by_divisibility, expect_same, the_six }
 import ./samples {
   SmallSet, by_inclusion, every_order, is_less, many_sets, positions, sorted, sparse_order,
 }
-import ./stock { Stock, by_divisibility, expect_same, the_six }
 
 test "an urgent item comes first, with no comparison and no change to the result" {
   numbers: List<Int> = [12, 2, 9, 3, 4, 6]
   var pairs = List<(Int, Int)>()
   found = poset.sort(numbers, (a, b) => noted(edit pairs, a, b, by_divisibility))
 
-  six = Stock { numbers, found }
+  six = SortedNumbers { numbers, found }
   to_sort = pairs.size
   expect six.order_with_urgent([3]) == [3, 2, 9, 4, 6, 12]
   expect pairs.size == to_sort
@@ -22,24 +22,24 @@ test "an urgent item comes first, with no comparison and no change to the result
 }
 
 test "a position counts where it's first named, and nothing is remembered" {
-  primes = Stock.new([5, 7, 2, 3, 11])
+  primes = SortedNumbers.new([5, 7, 2, 3, 11])
   expect primes.order_with_urgent([4, 2, 4]) == [11, 2, 5, 7, 3]
   expect primes.order_with_urgent([1]) == [7, 5, 2, 3, 11]
 }
 
 test "the other items keep the order's sequence, and aren't sorted again" {
-  stock = Stock.new([4, 3, 2])
-  expect stock.order() == [3, 2, 4]
-  expect stock.order_with_urgent([2]) == [2, 3, 4]
+  few = SortedNumbers.new([4, 3, 2])
+  expect few.order() == [3, 2, 4]
+  expect few.order_with_urgent([2]) == [2, 3, 4]
 }
 
 test "an urgent item passes those equal to it" {
-  expect Stock.new([6, 5, 6, 7]).found.order_with_urgent([2]) == [2, 0, 1, 3]
+  expect SortedNumbers.new([6, 5, 6, 7]).found.order_with_urgent([2]) == [2, 0, 1, 3]
 }
 
 test "naming nothing gives the order" {
   expect the_six().order_with_urgent([]) == [2, 3, 9, 4, 6, 12]
-  expect Stock.new([]).order_with_urgent([]) == []
+  expect SortedNumbers.new([]).order_with_urgent([]) == []
 }
 
 test "a changed result takes the current positions" {
@@ -54,7 +54,7 @@ test "whatever is less than an urgent item comes forward with it" {
   expect the_six().order_with_urgent([0]) == [2, 3, 4, 6, 12, 9]
 
   // Both of the 2s are less than the 4, though only one of the 4s is named.
-  expect Stock.new([3, 2, 4, 2, 4]).found.order_with_urgent([4]) == [1, 3, 4, 0, 2]
+  expect SortedNumbers.new([3, 2, 4, 2, 4]).found.order_with_urgent([4]) == [1, 3, 4, 0, 2]
 }
 
 test "an urgent item that's less than a more urgent one is as early as it can be there" {
