@@ -93,8 +93,14 @@ fn add_checked<T, E>(edit groups: Groups, items: [T], compare: fn(T, T) -> Compa
   }
 
   if equal_to is some(own) {
+    prove if was_right {
+      groups.is_true_bond(groups.leaders[own], :equal, items, compare)
+    }
+
     groups.join(groups.leaders[own], :equal, items, compare)
   } else {
+    prove every group in 0..groups.leaders.size { not placement.is_open(group) }
+    prove if was_right { groups.is_true_place(placement, items, compare) }
     groups.add_group(placement, items, compare)
   }
 }

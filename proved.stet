@@ -165,8 +165,8 @@ pub proof fn give_same_answers(one: Poset, other: Poset) {
 
   same_order(one, other, one.size())
   same_layers(one, other, one.layers(), other.layers())
-  one_for_each_chain(one, one.cover().chains, other.cover().incomparable)
-  one_for_each_chain(one, other.cover().chains, one.cover().incomparable)
+  needs_as_many_chains(one, other, one.cover().chains, other.cover().incomparable)
+  needs_as_many_chains(other, one, other.cover().chains, one.cover().incomparable)
 }
 
 pub spec fn stand_the_same(one: Poset, other: Poset) -> Bool {

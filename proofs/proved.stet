@@ -51,6 +51,20 @@ proof fn same_neighbors(one: Poset, other: Poset, item: Size) {
   same_items(one, one.just_below(item), other.just_below(item))
 }
 
+// What's incomparable in one result is so in the other, and needs as many of its chains.
+proof fn needs_as_many_chains(
+  one: Poset,
+  other: Poset,
+  chains: [List<Size>],
+  incomparable: [Size],
+) {
+  require stand_the_same(one, other), one.are_chains(chains), other.are_incomparable(incomparable)
+  claim incomparable.size <= chains.size
+
+  same_relations(one, other)
+  one_for_each_chain(one, chains, incomparable)
+}
+
 proof fn same_items(found: Poset, these: [Size], those: [Size]) {
   require found.is_in_input_order(these), found.is_in_input_order(those)
   require every item in 0..found.size() { these.has(item) == those.has(item) }
