@@ -319,6 +319,9 @@ pub fn Poset.remove<T>(edit self, edit items: List<T>, positions: [Size]) {
     }
   }
 
+  // This follows from that, but an importer's proof of `is_sort_of` is much quicker with it.
+  claim if (old self).has_nothing_alike() { @has_nothing_alike() }
+
   // As a `require`, this would give every caller a warning about a slow guard.
   if positions.any(position => position >= @size()) { panic("there's no item at that position") }
 
