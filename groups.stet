@@ -65,6 +65,8 @@ internal fn Groups.join<T, E>(
 
   @bonds[group] = bond
   @group_of.push(group)
+
+  // As a lemma of its own, this is steadier when an importer proves it again for their types.
   proof if is_true {
     joining_follows(old self, self, earlier, bond, items, compare)
   }

@@ -61,7 +61,6 @@ proof fn needs_as_many_chains(
   require stand_the_same(one, other), one.are_chains(chains), other.are_incomparable(incomparable)
   claim incomparable.size <= chains.size
 
-  same_relations(one, other)
   one_for_each_chain(one, chains, incomparable)
 }
 
@@ -108,7 +107,7 @@ proof fn same_layers(found: Poset, other: Poset, these: [List<Size>], those: [Li
 
   // The same holds the other way round, so each item is in the same layer of both.
   prove every j in 0..those.size { is_no_lower(those, these, j) } by {
-    no_lower(found, those, these, j)
+    no_lower(found, those, these, j)  // This is the same induction, from the lowest layer up.
   }
 
   prove every j in 0..these.size {

@@ -245,6 +245,7 @@ proof fn has_same_ahead(groups: Groups, turns: [Size], placed: [Size], other: [S
 
   claim are_ahead(placed, other, place_in(placed, item), place_in(other, item))
 
+  // It's either less than the item, or is ahead of one with an earlier turn, which hasn't moved.
   lesser_items_are_earlier(groups, other)
   prove every later in 0..place_in(placed, item) {
     if place_in(turns, placed[later]) < turn {
